@@ -1,4 +1,5 @@
 // The words and marks that a one-line formula is made of.
+import scan
 import ./expr { Digits, Name }
 
 pub type Token = number(Digits) | name(Name) | mark(Mark)
@@ -32,4 +33,29 @@ pub fn join(tokens: [Token]) -> Text {
   }
 
   text
+}
+
+pub data BadSyntax {}
+
+// Returns none for a word such as 2x or 1e5, which is neither a number nor a name.
+pub fn of_word(word: Str) -> Token? {
+  if Digits.of(word) is some(digits) { return :number(digits) }
+  :name(try Name.of(word))
+}
+
+pub fn split(text: Str) -> List<Token> {
+  var input = scan.new(text), found = List<Token>()
+  while input.skip_to_token() is not none {
+    word = input.eat_while(expr.name_chars)
+    if word.is_empty() {
+      mark = Mark.all.first_where(mark => input.rest.starts_with(mark.text.trim()))
+        else fail BadSyntax {}
+      _ = input.next()
+      found.push(:mark(mark))
+    } else {
+      found.push(of_word(word) else fail BadSyntax {})
+    }
+  }
+
+  found
 }

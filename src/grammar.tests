@@ -1,0 +1,25 @@
+import ./formula
+import ./samples
+
+fn respelled(text: Str) -> Text { formula.write(parse_text(text)) }
+
+test respelled {
+  "a/b/c"                    => "(a/b)/c"
+  "a*b/c*d"                  => "((a*b)/c)*d"
+  "a^b^c"                    => "a^(b^c)"
+  "x^-1 * -y"                => "x^(-1)*(-y)"
+  " ((a))-b+(c*d) "          => "a - b + c*d"
+  "matrix([1,f(x,y)],[3,4])" => "matrix([1, f(x, y)], [3, 4])"
+}
+
+test "a line that isn't one formula is refused" {
+  text = each("", "a +", "(a", "a)", "2x", "a b", "f()", "a;b", "é", "[1]", "matrix([1], [2, 3])")
+  expect parse_text(text) fails BadSyntax {}
+}
+
+test "endless nesting is refused" { expect parse_text("(".repeat(5000)) fails TooDeep {} }
+
+test "a formula parses back to the tree that it was written from" (steps: samples.Steps) {
+  tree = samples.tree_of(steps)
+  expect parse_text(formula.write(tree)) == tree
+}
