@@ -1,0 +1,31 @@
+// An answer as the console drew it, without the blank margins around it. So two pictures are equal
+// if they differ only in where they were on the screen.
+
+pub type Picture { pub readonly rows: List<Text> }
+
+pub Picture is Equal
+
+pub fn Picture.of(text: Str) -> Picture {
+  lines = text.split('\n').map(line => line.trim_end())
+  first = lines.find_where(line => not line.is_empty()) else return Picture { rows: [] }
+  last = lines.find_last_where(line => not line.is_empty()) else panic("a line has ink")
+
+  var margin = lines[first].size
+  for line in lines {
+    if not line.is_empty() { margin = min(margin, line.skip(0, " ")) }
+  }
+
+  var rows = List<Text>()
+  for line in lines[first..last + 1] {
+    rows.push(if line.is_empty() { "" } else { line[margin..] })
+  }
+
+  Picture { rows }
+}
+
+pub fn Picture.height(self) -> Int { @rows.size }
+pub fn Picture.width(self) -> Int { @rows.map(row => row.size).max() else 0 }
+pub fn Picture.text(self) -> Text { @rows.join("\n") }
+
+// A row is blank beyond its end.
+pub fn Picture.at(self, row: Int, column: Int) -> u8 { @rows[row].get(column) else ' ' }

@@ -1,0 +1,24 @@
+import ../grammar
+
+fn drawn(text: Str) -> Text { draw(grammar.parse_text(text)).text() }
+
+test "exponents are raised, and fractions are stacked" {
+  expect drawn("-(x + 1)^2/(3*y) + (a/b)^(n^2)*f(x, 1/2)") == """
+             2       2
+      (x + 1)     a n       1
+    - -------- + (-)   f(x, -)
+        3 y       b         2
+    """
+}
+
+test "a matrix has centered columns, and a blank line between its rows" {
+  expect drawn("2*matrix([1/2, x^2], [-100, 0])") == """
+      [   1     2 ]
+      [   -    x  ]
+    2 [   2       ]
+      [           ]
+      [ - 100  0  ]
+    """
+}
+
+test "two different towers look the same" { expect drawn("(a/b)/c") == drawn("a/(b/c)") }
