@@ -1,0 +1,125 @@
+// Flattens one level of a picture, by walking along its baseline.
+//
+// Whatever is drawn starts with ink on its own baseline: a word, a sign, a parenthesis or a bar. So
+// the baseline is one of the rows that have ink in the leftmost column.
+import ./expr
+import ./picture { Picture }
+import ./region { Region }
+import ./tokens { BadSyntax, Mark, Token }
+
+// A part is a formula in its own right, such as a numerator, that has yet to be read.
+pub type Piece = token(Token) | part(Region)
+
+pub fn possible_baselines(picture: Picture, region: Region) -> List<Int> {
+  var rows = List<Int>()
+  for row in region.top..region.bottom {
+    if picture.at(row, region.left) != ' ' { rows.push(row) }
+  }
+
+  rows
+}
+
+// Fails unless each character in the region belongs to one of the pieces.
+pub fn flatten(picture: Picture, region: Region, baseline: Int) -> List<Piece> {
+  var walk = Walk { picture, region, baseline, column: region.left }
+  while walk.column < region.right { walk.step() }
+  walk.pieces
+}
+
+type Walk {
+  picture: read Picture,
+  region: Region,
+  baseline: Int,
+  column: Int,
+  pieces: List<Piece> = [],
+}
+
+fn Walk.step(edit self) {
+  match @picture.at(@baseline, @column) {
+    ' ' => @gap_or_exponent()
+    '-' => @minus_or_fraction()
+    '+' => @symbol(:plus)
+    '*' => @symbol(:times)
+    ',' => @symbol(:comma)
+    ')' => @symbol(:close)
+    '(' => {
+      is_call = @pieces.last() is some(:token(:name(_))) and not @follows_gap()
+      if not is_call { @begin_operand() }
+      @symbol(:open)
+    }
+    else => @word()
+  }
+}
+
+fn Walk.symbol(edit self, mark: Mark) {
+  if not @is_flat(@region.column(@column)) { fail BadSyntax {} }
+  @add(mark)
+  @column += 1
+}
+
+fn Walk.word(edit self) {
+  span = @run_of(expr.name_chars)
+  if not @is_flat(span) { fail BadSyntax {} }
+  text = @picture.rows[@baseline].slice(span.left, span.right) else fail BadSyntax {}
+  token = tokens.of_word(text) else fail BadSyntax {}
+
+  @begin_operand()
+  @pieces.push(:token(token))
+  @column = span.right
+}
+
+fn Walk.gap_or_exponent(edit self) {
+  span = @run_of(" ")
+  if not span.below(@baseline).is_blank(@picture) { fail BadSyntax {} }
+
+  if span.trimmed(@picture) is some(exponent) {
+    if exponent.left != span.left { fail BadSyntax {} }  // It doesn't touch a base.
+    @add(:caret)
+    @pieces.push(:part(exponent))
+  }
+
+  @column = span.right
+}
+
+fn Walk.minus_or_fraction(edit self) {
+  span = @run_of("-")
+  if span.right == span.left + 1 and @is_flat(span) { return @symbol(:minus) }
+
+  @begin_operand()
+  @add(:open)
+  @pieces.push(:part(span.above(@baseline)))
+  @add(:over)
+  @pieces.push(:part(span.below(@baseline)))
+  @add(:close)
+  @column = span.right
+}
+
+// Operands that stand side by side are multiplied. If they touch, it's some other notation.
+fn Walk.begin_operand(edit self) {
+  if not @follows_operand() { return }
+  if not @follows_gap() { fail BadSyntax {} }
+  @add(:times)
+}
+
+fn Walk.add(edit self, mark: Mark) { @pieces.push(:token(:mark(mark))) }
+
+fn Walk.follows_operand(self) -> Bool {
+  match @pieces.last() {
+    some(:token(token)) => token.ends_operand()
+    some(:part(_)) => true
+    none => false
+  }
+}
+
+fn Walk.follows_gap(self) -> Bool { @region.column(@column - 1).is_blank(@picture) }
+
+// Returns the columns from here on in which the baseline has one of these characters.
+fn Walk.run_of(self, characters: AsciiSet) -> Region {
+  var end = @column
+  while end < @region.right and characters.has(@picture.at(@baseline, end)) { end += 1 }
+  @region.columns(@column, end)
+}
+
+fn Walk.is_flat(self, span: Region) -> Bool {
+  span.above(@baseline).is_blank(@picture) and span.below(@baseline).is_blank(@picture)
+}

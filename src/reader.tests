@@ -1,0 +1,149 @@
+import ./expr { Term }
+import ./stand_in/drawing
+
+// Reads a picture whose rows are separated by `|`.
+fn formula_in(rows: Str) -> Text {
+  match read_picture(Picture.of(rows.replace("|", "\n"))) {
+    :unreadable => "unreadable"
+    :clear(tree) => formula.write(tree)
+    :ambiguous(one, other) => "{formula.write(one)} or {formula.write(other)}"
+  }
+}
+
+fn picture_of(tree: Expr) -> Picture { Picture.of(drawing.draw(tree).text()) }
+
+test "exponents and fractions keep their grouping" {
+  expect formula_in(" n + 1|x      y") == "x^(n + 1)*y"
+  expect formula_in("  c| b|a") == "a^(b^c)"
+  expect formula_in("  b c|(a )") == "(a^b)^c"
+  expect formula_in(" 1| -| 2|x") == "x^(1/2)"
+  expect formula_in(" a 2|(-)| b") == "(a/b)^2"
+  expect formula_in("a + b|-----| c d") == "(a + b)/(c*d)"
+  expect formula_in("  a|- -|  b") == "-a/b"
+  expect formula_in("- a|---| b") == "(-a)/b"
+  expect formula_in("a - (b - c)") == "a - (b - c)"
+  expect formula_in("(a + b) + c") == "(a + b) + c"
+}
+
+test "a gap or a star multiplies, and a name that touches its parenthesis is called" {
+  expect formula_in("f(x + 1)") == "f(x + 1)"
+  expect formula_in("f (x + 1)") == "f*(x + 1)"
+  expect formula_in("   2|3*x *y") == "3*x^2*y"
+}
+
+test "the longer bar is the main one, and equal bars are ambiguous" {
+  expect formula_in(" a| -| b|---| c") == "(a/b)/c"
+  expect formula_in(" a|---| b| -| c") == "a/(b/c)"
+  expect formula_in("a|-|b|-|c") == "a/(b/c) or (a/b)/c"
+  expect formula_in(" a| -| b| -| c|x  + 1") == "x^(a/(b/c)) + 1 or x^((a/b)/c) + 1"
+}
+
+test "a neighbor shows which of two equal bars is the main one" {
+  expect formula_in("a|- + 1|b|-|c") == "a/(b/c) + 1"
+  expect formula_in("a|-|b|- + 1|c") == "(a/b)/c + 1"
+}
+
+test "no stray ink is passed over" {
+  rows = each(
+    "",
+    "x| 1",
+    "  2|x",
+    " 2||x",
+    "123|456",
+    "a|-",
+    "abc| -| d",
+    "a -- b",
+    "1e5",
+    "1.5",
+    "x = 1",
+    "(a",
+    "π",
+    "   2|sin (x)",
+  )
+  expect formula_in(rows) == "unreadable"
+}
+
+test "a long integer keeps every digit" {
+  digits = "9081726354".repeat(700)
+  expect formula_in("{digits}|{"-".repeat(7000)}|7") == "{digits}/7"
+}
+
+test "a tall tower that ends in nonsense is given up quickly" {
+  expect formula_in("a|-|".repeat(60) + "?") == "unreadable"
+}
+
+// Returns the trees that have each number of operators, up to `most`.
+fn small_trees(most: Int) -> List<List<Expr>> {
+  var by_size: List<List<Expr>> = [[:name("a")]]
+  for size in 1..=most {
+    var trees = List<Expr>()
+    for inner in by_size[size - 1] { trees.append([:negation(inner), :call("a", [inner])]) }
+    for left_size in 0..size {
+      for left in by_size[left_size] {
+        for right in by_size[size - 1 - left_size] {
+          trees.append([
+            :power(left, right),
+            :quotient(left, right),
+            :product([left, right]),
+            :sum(left, [Term { is_subtracted: true, value: right }]),
+          ])
+        }
+      }
+    }
+
+    by_size.push(trees)
+  }
+
+  by_size
+}
+
+// Whether two rows have a run of dashes over just the same columns.
+fn has_equal_bars(picture: Picture) -> Bool {
+  var bars = Set<(Int, Int)>()
+  for row in picture.rows {
+    for start in 0..row.size {
+      if row[start] != '-' or (start > 0 and row[start - 1] == '-') { continue }
+      bar = (start, Int(row.skip(start, "-")))
+      if bars.has(bar) { return true }
+      bars.add(bar)
+    }
+  }
+
+  false
+}
+
+// What's on each row, whatever the spacing and the lengths of the bars.
+fn skeleton(picture: Picture) -> List<List<u8>> {
+  picture.rows.map(row => {
+    var ink = row.bytes.filter(byte => byte != ' ')
+    ink.dedup()
+    ink
+  })
+}
+
+// The stand-in never draws a bar longer than what's on it, but other consoles do. So a second
+// reading may be one that the stand-in would draw with a shorter bar.
+fn expect_read_or_flagged(tree: Expr) {
+  picture = picture_of(tree)
+  reading = read_picture(picture)
+  if reading is :ambiguous(one, other) {
+    expect has_equal_bars(picture) and one != other
+    expect skeleton(picture_of(one)) == skeleton(picture)
+    expect skeleton(picture_of(other)) == skeleton(picture)
+  } else {
+    expect reading == :clear(tree)
+  }
+}
+
+test "every small tree is read back, and is flagged if another is drawn the same way" {
+  set_time_limit(120s)
+  var drawn = Set<Text>()
+  for trees in small_trees(4) {
+    for tree in trees {
+      expect_read_or_flagged(tree)
+      picture = picture_of(tree)
+      if drawn.has(picture.text()) { expect read_picture(picture) is :ambiguous(_, _) }
+      drawn.add(picture.text())
+    }
+  }
+}
