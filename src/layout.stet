@@ -1,8 +1,9 @@
 // Flattens one level of a picture, by walking along its baseline.
 //
-// Whatever is drawn starts with ink on its own baseline: a word, a sign, a parenthesis or a bar. So
+// Whatever is drawn starts with ink on its own baseline: a word, a sign, a bracket or a bar. So
 // the baseline is one of the rows that have ink in the leftmost column.
 import ./expr
+import ./grid
 import ./picture { Picture }
 import ./region { Region }
 import ./tokens { BadSyntax, Mark, Token }
@@ -38,6 +39,7 @@ fn Walk.step(edit self) {
   match @picture.at(@baseline, @column) {
     ' ' => @gap_or_exponent()
     '-' => @minus_or_fraction()
+    '[' => @matrix()
     '+' => @symbol(:plus)
     '*' => @symbol(:times)
     ',' => @symbol(:comma)
@@ -92,6 +94,31 @@ fn Walk.minus_or_fraction(edit self) {
   @pieces.push(:part(span.below(@baseline)))
   @add(:close)
   @column = span.right
+}
+
+fn Walk.matrix(edit self) {
+  rest = @region.columns(@column, @region.right)
+  matrix = grid.find(@picture, rest, @baseline) else fail BadSyntax {}
+
+  @begin_operand()
+  @pieces.push(:token(:name("matrix")))
+  @add(:open)
+  for row, cells in grid.cells(@picture, matrix) {
+    if row > 0 { @add(:comma) }
+    @add(:open_row)
+    for column, cell in cells {
+      if column > 0 { @add(:comma) }
+      @pieces.push(:part(cell))
+    }
+
+    @add(:close_row)
+  }
+
+  @add(:close)
+  @column = matrix.right
+
+  // A dash that touches the bracket begins an exponent, so this row isn't the baseline.
+  if @run_of("-").right > @column { fail BadSyntax {} }
 }
 
 // Operands that stand side by side are multiplied. If they touch, it's some other notation.

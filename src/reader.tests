@@ -1,4 +1,5 @@
 import ./expr { Term }
+import ./samples
 import ./stand_in/drawing
 
 // Reads a picture whose rows are separated by `|`.
@@ -41,6 +42,28 @@ test "the longer bar is the main one, and equal bars are ambiguous" {
 test "a neighbor shows which of two equal bars is the main one" {
   expect formula_in("a|- + 1|b|-|c") == "a/(b/c) + 1"
   expect formula_in("a|-|b|- + 1|c") == "(a/b)/c + 1"
+}
+
+test "a matrix is cut at its blank lines and wide gaps" {
+  expect formula_in("[ a  - b ]") == "matrix([a, -b])"
+  expect formula_in("[ a - b ]") == "matrix([a - b])"
+  expect formula_in("[a b  c]|[      ]|[ 1   2]") == "matrix([a*b, c], [1, 2])"
+  expect formula_in("[ [ a  b ]  c ]") == "matrix([matrix([a, b]), c])"
+  expect formula_in("[  2 ]|[ x  ]- 1|[    ]|[ y  ]") == "matrix([x^2], [y])^(-1)"
+  expect formula_in("[ a ]|[ - ]|[ b ]|[ - ]|[ c ]") == "matrix([a/(b/c)]) or matrix([(a/b)/c])"
+}
+
+test "a matrix with a missing cell or a broken bracket isn't read" {
+  rows = each(
+    "[ ]",
+    "[]",
+    "[ a",
+    "[ a  b ]|[      ]|[ c    ]",
+    "[ a ]|[|[ b ]",
+    "[ a ]|[ b ]",
+    "  2|[ a ]",
+  )
+  expect formula_in(rows) == "unreadable"
 }
 
 test "no stray ink is passed over" {
@@ -121,6 +144,8 @@ fn skeleton(picture: Picture) -> List<List<u8>> {
   })
 }
 
+fn ungrouped(tree: Expr) -> Text { formula.write(tree).replace("(", "").replace(")", "") }
+
 // The stand-in never draws a bar longer than what's on it, but other consoles do. So a second
 // reading may be one that the stand-in would draw with a shorter bar.
 fn expect_read_or_flagged(tree: Expr) {
@@ -128,8 +153,14 @@ fn expect_read_or_flagged(tree: Expr) {
   reading = read_picture(picture)
   if reading is :ambiguous(one, other) {
     expect has_equal_bars(picture) and one != other
-    expect skeleton(picture_of(one)) == skeleton(picture)
-    expect skeleton(picture_of(other)) == skeleton(picture)
+    for offered in [one, other] {
+      expect ungrouped(offered) == ungrouped(tree)
+
+      // Consoles line up a matrix's cells in different ways, so a cell may sit higher or lower.
+      if not picture.text().contains("[") {
+        expect skeleton(picture_of(offered)) == skeleton(picture)
+      }
+    }
   } else {
     expect reading == :clear(tree)
   }
@@ -145,5 +176,37 @@ test "every small tree is read back, and is flagged if another is drawn the same
       if drawn.has(picture.text()) { expect read_picture(picture) is :ambiguous(_, _) }
       drawn.add(picture.text())
     }
+  }
+}
+
+test "a tree of any shape is read back or flagged" (steps: samples.Steps) {
+  expect_read_or_flagged(samples.tree_of(steps))
+}
+
+fn letters_and_digits(text: Str) -> List<u8> {
+  text.bytes.filter(byte => expr.name_chars.has(byte)).sorted()
+}
+
+table Smudge  | text: Str {
+  blank       | " "
+  dash        | "-"
+  digit       | "7"
+  open        | "["
+  close       | "]"
+  parenthesis | "("
+  accent      | "é"
+}
+
+test "a reading of a smudged picture has just its letters and digits" (
+  steps: samples.Steps,
+  position: u16,
+  smudge: Smudge,
+) {
+  drawn = picture_of(samples.tree_of(steps)).text()
+  at = Int(position) % drawn.size
+  smudged = "{drawn[..at]}{smudge.text}{drawn[at + 1..]}"
+  if read_picture(Picture.of(smudged)) is :clear(tree) {
+    expect letters_and_digits(formula.write(tree).replace("matrix(", ""))
+      == letters_and_digits(smudged)
   }
 }
