@@ -1,0 +1,70 @@
+// The stand-in's algebra. It does exact arithmetic and remembers names, and leaves the rest as it
+// was typed.
+import ../expr { Expr, Name, Term }
+import ../grammar
+import ../tokens { BadSyntax }
+import ./ratio { Ratio }
+
+pub type Calculator { values: Map<Text, Expr> }
+
+pub fn Calculator.new() -> Calculator { Calculator { values: Map() } }
+
+// Answers a formula, or an assignment such as `n: n + 1`. The answer is then the value of `%`.
+pub fn Calculator.answer(edit self, statement: Str) -> Expr {
+  (before, after) = statement.cut(':')
+  answer = @evaluate(grammar.parse_text(after else before))
+  if after is not none {
+    name = Name.of(before.trim()) else fail BadSyntax {}
+    @values[name] = answer
+  }
+
+  @values["%"] = answer
+  answer
+}
+
+// As in Macsyma, the names in a stored value aren't looked up again.
+fn Calculator.evaluate(self, tree: Expr) -> Expr {
+  inner: Expr = match tree {
+    :name(name) => return @values.get(name) else tree
+    :number(_) => tree
+    :call(function, arguments) => :call(function, @evaluate_all(arguments))
+    :matrix(rows) => :matrix(rows.map(row => @evaluate_all(row)))
+    :power(base, exponent) => :power(@evaluate(base), @evaluate(exponent))
+    :quotient(above, below) => :quotient(@evaluate(above), @evaluate(below))
+    :product(factors) => :product(@evaluate_all(factors))
+    :negation(value) => :negation(@evaluate(value))
+    :sum(first, rest) => :sum(
+      @evaluate(first),
+      rest.map(term => Term { is_subtracted: term.is_subtracted, value: @evaluate(term.value) }),
+    )
+  }
+
+  if arithmetic(inner) is some(value) { value.tree() } else { inner }
+}
+
+fn Calculator.evaluate_all(self, trees: [Expr]) -> expr.Exprs { trees.map(tree => @evaluate(tree)) }
+
+// Does the tree's top operation, if its operands are all numbers.
+fn arithmetic(tree: Expr) -> Ratio? {
+  match tree {
+    :number(_) | :negation(_) => Ratio.of(tree)
+    :call("factorial", [argument]) => (try Ratio.of(argument)).factorial()
+    :name(_) | :call(_, _) | :matrix(_) => none
+    :power(base, exponent) => (try Ratio.of(base)).to_the(try Ratio.of(exponent))
+    :quotient(above, below) => (try Ratio.of(below)).inverse().times(try Ratio.of(above))
+    :product(factors) => {
+      var product = try Ratio.of(factors[0])
+      for factor in factors[1..] { product = product.times(try Ratio.of(factor)) }
+      product
+    }
+    :sum(first, rest) => {
+      var total = try Ratio.of(first)
+      for term in rest {
+        value = try Ratio.of(term.value)
+        total = total.plus(if term.is_subtracted { value.negated() } else { value })
+      }
+
+      total
+    }
+  }
+}

@@ -1,0 +1,32 @@
+import ../formula
+import ../samples
+
+// Returns the last answer to statements that are separated by semicolons.
+fn last_answer(statements: Str) -> Text {
+  var calculator = Calculator(), answer = ""
+  for statement in statements.split(';') { answer = formula.write(calculator.answer(statement)) }
+  answer
+}
+
+test last_answer {
+  "1/2 - 5/6"                  => "-1/3"
+  "(-2/3)^-3"                  => "-27/8"
+  "0/-4 + 007"                 => "7"
+  "2^100"                      => "1267650600228229401496703205376"
+  "factorial(25)/factorial(0)" => "15511210043330985984000000"
+  "2^(2/4) + factorial(n)"     => "2^(1/2) + factorial(n)"
+  "matrix([2*3, x^(1 + 1)])"   => "matrix([6, x^2])"
+  "n: 1; n: n + 1; %*n"        => "4"
+  "y: x + 1; x: 2; y"          => "x + 1"
+}
+
+test "what can't be worked out is refused" {
+  expect last_answer(each("1/0", "x/(1 - 1)", "0^-1")) fails ratio.Undefined.division_by_zero
+  expect last_answer(each("9^9^9", "2^2^99", "factorial(10^9)")) fails ratio.Undefined.too_large
+  expect last_answer("2: 3") fails BadSyntax {}
+}
+
+test "an answer is its own answer" (steps: samples.Steps) {
+  answer = last_answer(formula.write(samples.tree_of(steps))) catch ratio.Undefined(_) { return }
+  expect last_answer(answer) == answer
+}
