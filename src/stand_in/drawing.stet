@@ -32,6 +32,26 @@ pub fn draw(tree: Expr) -> Block {
 
 pub fn Block.text(self) -> Text { @rows.map(row => row.trim_end()).join("\n") }
 
+// Cuts a block that's too wide into strips. Each but the last ends its baseline with a backslash.
+pub fn Block.wrapped(self, columns: Int) -> Text {
+  require columns > 1
+
+  var strips = List<Text>(), start = 0
+  while @width() - start > columns {
+    var strip = @slice(start, start + columns - 1)
+    strip.rows[@baseline].add("\\")
+    strips.push(strip.text())
+    start += columns - 1
+  }
+
+  strips.push(@slice(start, @width()).text())
+  strips.join("\n\n")
+}
+
+fn Block.slice(self, start: Int, end: Int) -> Block {
+  Block { rows: @rows.map(row => copy row[start..end]), baseline: @baseline }
+}
+
 fn Block.width(self) -> Int { @rows[0].size }
 
 fn draw_term(tree: Expr) -> Block {

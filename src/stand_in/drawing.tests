@@ -22,3 +22,9 @@ test "a matrix has centered columns, and a blank line between its rows" {
 }
 
 test "two different towers look the same" { expect drawn("(a/b)/c") == drawn("a/(b/c)") }
+
+test "a picture wraps only if it's wider than the window" {
+  block = draw(grammar.parse_text("123456/x"))
+  expect block.wrapped(6) == "123456\n------\n  x"
+  expect block.wrapped(5) == "1234\n----\\\n  x\n\n56\n--\n"
+}
