@@ -1,0 +1,72 @@
+// Turns what a console writes to its terminal into the text that a person would see.
+//
+// It's a printing terminal, which never goes back to an earlier line. A control that it doesn't
+// know is shown as ^[ or the like, so a picture that depends on one is unreadable and not misread.
+
+pub type Screen {
+  finished: List<u8> = [],
+  line: List<u8> = [],
+  column: Int = 0,
+  escape: List<u8> = [],  // An escape sequence can be split between two reads.
+}
+
+const escape_byte: u8 = 0x1b
+const tab_width = 8
+
+pub fn Screen.new() -> Screen { Screen {} }
+
+pub fn Screen.write(edit self, bytes: [u8]) {
+  for byte in bytes {
+    if @escape.is_empty() { @obey(byte) } else { @continue_escape(byte) }
+  }
+}
+
+// Returns the lines above the cursor's.
+pub fn Screen.finished_lines(self) -> Text { @finished.utf8_lossy() }
+
+pub fn Screen.cursor_line(self) -> [u8] { @line }
+
+fn Screen.obey(edit self, byte: u8) {
+  match byte {
+    '\n' => {
+      @finished.extend(@line)
+      @finished.push('\n')
+      @line.clear()
+      @column = 0
+    }
+    '\r' => @column = 0
+    '\t' => @column = (@column + 1).round_up(tab_width)
+    0x08 => if @column > 0 { @column -= 1 }
+    0x00 | 0x07 => {}  // Padding and the bell leave no mark.
+    screen.escape_byte => @escape.push(byte)
+    else => @print(byte)
+  }
+}
+
+fn Screen.continue_escape(edit self, byte: u8) {
+  is_unfinished = if @escape.size == 1 { byte == '[' } else { byte is 0x20..=0x3f }
+  @escape.push(byte)
+  if is_unfinished { return }
+
+  sequence = replace(edit @escape, [])
+  match sequence[1..] {
+    ['[', 'K'] | ['[', '0', 'K'] => @line.truncate(@column)
+    ['[', .., 'm' | 'h' | 'l'] => {}  // These set colors and modes.
+    else => for each in sequence { @print(each) }
+  }
+}
+
+fn Screen.print(edit self, byte: u8) {
+  if byte < 0x20 or byte == 0x7f {
+    @put('^')
+    @put(byte ^ 0x40)
+  } else {
+    @put(byte)
+  }
+}
+
+fn Screen.put(edit self, byte: u8) {
+  @line.grow_to(@column + 1, ' ')
+  @line[@column] = byte
+  @column += 1
+}
