@@ -1,0 +1,71 @@
+// The habits in which consoles differ. The defaults are the stand-in's.
+import ./expr
+import ./picture { Picture }
+
+// In `prompt` and `label`, a # stands for a number.
+pub data Dialect {
+  prompt: Text = "#: ",
+  terminator: Text = ";",
+  label: Text? = none,
+  error_marks: List<Text> = ["*****"],
+}
+
+pub fn Dialect.is_prompt(self, line: [u8]) -> Bool { matched_size(@prompt, line) == line.size }
+
+pub fn Dialect.has_prompt(self, output: Str) -> Bool {
+  output.lines().any(line => matched_size(@prompt, line) is not none)
+}
+
+// Returns the problem without its terminator, or none if it isn't one statement. A second one, or a
+// key such as Enter or Ctrl-C, would bring an extra prompt, and answers would then come out of
+// step.
+pub fn Dialect.statement_in(self, problem: Str) -> Text? {
+  statement = problem.replace("\t", " ").trim().trim_suffix(@terminator)
+  if statement.is_empty() or statement.bytes.any(byte => byte < 0x20 or byte == 0x7f) {
+    return none
+  }
+
+  if not @terminator.is_empty() and statement.contains(@terminator) { return none }
+  statement
+}
+
+// Returns the picture in what the console printed between a statement and the next prompt.
+pub fn Dialect.picture_in(self, output: Str, statement: Str) -> Picture {
+  Picture.of(@without_echo(output, statement).lines().map(line => @without_label(line)).join("\n"))
+}
+
+pub fn Dialect.is_error(self, picture: Picture) -> Bool {
+  picture.rows.any(row => @error_marks.any(mark => row.contains(mark)))
+}
+
+// The terminal's echo is off, but a console with a line editor may have its own.
+fn Dialect.without_echo(self, output: Str, statement: Str) -> Str {
+  (first, some(rest)) = output.cut('\n') else return output
+  if first != statement + @terminator { return output }
+
+  // With no terminator to tell them apart, a lone 42 after typing 42 is the answer.
+  if @terminator.is_empty() and rest.is_blank() { output } else { rest }
+}
+
+// Blanks take the label's place, so that the row stays in line with the others.
+fn Dialect.without_label(self, line: Str) -> Text {
+  size = matched_size(@label else return line, line) else return line
+  " ".repeat(size) + line[size..]
+}
+
+// Returns how much of the start of the line matches the pattern.
+fn matched_size(pattern: Str, line: [u8]) -> Int? {
+  var at = 0
+  for byte in pattern.bytes {
+    next = try line.get(at)
+    if byte == '#' and next.is_digit() {
+      at = line.skip(at, expr.digit_chars)
+    } else if byte == next {
+      at += 1
+    } else {
+      return none
+    }
+  }
+
+  at
+}

@@ -1,0 +1,21 @@
+test "a prompt is a whole line, with any number" {
+  expect Dialect {}.is_prompt(each("1: ", "120: "))
+  expect not Dialect {}.is_prompt(each("", ": ", "12", "1:", "1: x", " 1: "))
+  expect Dialect { prompt: "# " }.is_prompt("# ")
+}
+
+test "a problem is one statement, with or without its terminator" {
+  expect Dialect {}.statement_in(each("a + b", " a +\tb; ")) == "a + b"
+  expect Dialect {}.statement_in(each("a; b", "a;;", ";", "a\rb", "a\u{3}", "a\u{7f}")) is none
+  expect Dialect { terminator: "" }.statement_in("a") == "a"
+}
+
+test "the echo and the label aren't part of the picture" {
+  dialect = Dialect { label: "(d#)" }
+  expect dialect.picture_in("x^2;\n        2\n(d12)  x\n", "x^2").rows == [" 2", "x"]
+  expect dialect.picture_in("x;\n", "x").height() == 0
+}
+
+test "with no terminator, an answer that repeats the problem is kept" {
+  expect Dialect { terminator: "" }.picture_in(each("42\n", "42\n42\n"), "42").rows == ["42"]
+}
