@@ -1,0 +1,15 @@
+// What the solver needs from an algebra console.
+import ./picture { Picture }
+
+pub port Algebra {
+  // Types one statement, and waits for the next prompt.
+  enter(statement: Str) within forever -> drew(Picture) | complained(Picture) | lost(Loss)
+}
+
+// After any of these, nobody can tell which statement the console's next output would belong to.
+pub table Loss | message: Str {
+  ended        | "the console ended"
+  no_prompt    | "no prompt came in time (see --timeout and --prompt)"
+  out_of_step  | "the console printed out of turn"
+  broken       | "the pseudo-terminal failed"
+}

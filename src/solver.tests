@@ -1,0 +1,61 @@
+import ./samples
+import ./stand_in/calculator { Calculator }
+import ./stand_in/drawing
+
+// The stand-in, without a terminal.
+type FakeConsole { calculator: Calculator = Calculator() }
+
+FakeConsole is Algebra {
+  fn enter(edit self, statement: Str) -> Algebra.enter {
+    tree = @calculator.answer(statement) catch _ { return :complained(Picture.of("no good")) }
+    :drew(Picture.of(drawing.draw(tree).text()))
+  }
+}
+
+with Algebra = FakeConsole {}
+
+fn typed() -> List<Text> { Algebra.enter.calls.map(call => call.args.statement) }
+
+test "a formula is typed back before it's verified" {
+  expect solve("1/2 + 1/3") == Answer { picture: Picture.of("5\n-\n6"), verdict: :verified("5/6") }
+  expect typed() == ["1/2 + 1/3", "5/6"]
+}
+
+test "a formula that draws another picture isn't verified" {
+  _ = solve("y: x + 1")
+  _ = solve("x: 2")
+  expect solve("y").verdict == :unverified("x + 1", Picture.of("3"))
+}
+
+test "an ambiguous picture is kept, and nothing is typed back" {
+  expect solve("a/b/c")
+    == Answer { picture: Picture.of("a\n-\nb\n-\nc"), verdict: :ambiguous("a/(b/c)", "(a/b)/c") }
+  expect typed() == ["a/b/c"]
+}
+
+test "a complaint isn't read as a product of its words" {
+  expect solve("1/0") == Answer { picture: Picture.of("no good"), verdict: :complaint }
+}
+
+test "silence and strange pictures are reported" {
+  Algebra.enter.answer_next(:drew(Picture.of("")))
+  expect solve("x").verdict == :silence
+  Algebra.enter.answer_next(:drew(Picture.of("x = 1")))
+  expect solve("x").verdict == :unreadable
+}
+
+test "nothing is verified by a console that's gone" {
+  Algebra.enter.answer_next(:drew(Picture.of("x")))
+  Algebra.enter.answer_next(each(:lost(:ended), :timed_out, :malformed))
+  expect solve("x") fails Loss(_)
+}
+
+test "whatever the stand-in draws is verified as its own answer, or flagged" (
+  steps: samples.Steps,
+) {
+  problem = formula.write(samples.tree_of(steps))
+  var reference = Calculator()
+  expected = reference.answer(problem) catch _ { return }
+  verdict = solve(problem).verdict
+  expect verdict is :ambiguous(_, _) or verdict == :verified(formula.write(expected))
+}
