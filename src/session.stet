@@ -1,0 +1,136 @@
+// An algebra console that's running on a pseudo-terminal.
+import exec
+import net
+import tasks
+import ./algebra { Algebra, Loss }
+import ./dialect { Dialect }
+import ./screen { Screen }
+
+// Dropping a Session kills the console, and all that it started.
+pub type Session {
+  child: exec.Child,
+  terminal: net.ConnId,
+  dialect: Dialect,
+  timeout: Duration,
+  screen: Screen = Screen(),
+}
+
+pub data NotStarted { reason: Text }
+
+const first_columns = 80
+const rows = 0x7fff  // A console that pages its output shouldn't ever need to.
+const read_bytes = 1 << 16
+
+pub fn Session.start(command: Command, dialect: Dialect, timeout: Duration) -> Session {
+  options = exec.Start {
+    input: :terminal,
+    output: :terminal,
+    error: :terminal,
+    group: :tree(0s),
+    rows,
+    columns: first_columns,
+    terminal_modes: for_typing(exec.TerminalModes {}),
+    // A console may trust these variables over the size of its window.
+    settings: [
+      exec.EnvVar { name: "TERM", value: "dumb" },
+      exec.unset("COLUMNS"),
+      exec.unset("LINES"),
+    ],
+    input_permit: exec.any_input(),
+  }
+
+  child = match exec.start(command, options) {
+    :started(started) => started
+    :not_runnable => fail NotStarted { reason: "it isn't a program" }
+    :failed(cause) => fail NotStarted { reason: "{cause}" }
+  }
+
+  terminal = Exec.stream(child, :input) else panic("the input is a terminal")
+  Session { child, terminal, dialect, timeout }
+}
+
+pub fn Session.wait_until_ready(edit self) { tasks.limit_waits(@timeout, () => @read_to_prompt()) }
+
+// Returns the last thing on the screen, which often explains why a console was lost.
+pub fn Session.last_line(self) -> Text? {
+  text = @screen.finished_lines() + @screen.cursor_line().utf8_lossy()
+  copy (try text.lines().last_where(line => not line.is_blank()))
+}
+
+// Hangs up, and gives the console a moment to leave by itself.
+pub fn Session.finish(take self) {
+  Net.close(@terminal)
+  _ = tasks.limit_waits(1s, () => exec.wait_for_end(@child))
+}
+
+pub Session is Algebra {
+  fn enter(edit self, statement: Str) -> Algebra.enter {
+    output = tasks.limit_waits(@timeout, () => @exchange(statement)) catch loss {
+      return :lost(loss)
+    }
+
+    picture = @dialect.picture_in(output, statement)
+    if @dialect.is_error(picture) { :complained(picture) } else { :drew(picture) }
+  }
+}
+
+fn Session.exchange(edit self, statement: Str) -> Text {
+  @check_still_at_prompt()
+  @restore_modes()
+  @screen = Screen()
+
+  // A console that echoes a long line would block, unless it's read while the line is typed.
+  terminal = @terminal
+  line = "{statement}{@dialect.terminator}\n"
+  _ = tasks.all(() => @read_to_prompt(), () => type_line(terminal, line))
+
+  output = @screen.finished_lines()
+  if @dialect.has_prompt(output) { fail Loss.out_of_step }
+  output
+}
+
+fn type_line(terminal: net.ConnId, line: Str) {
+  match Net.write(terminal, line) {
+    :sent => {}
+    :closed => fail Loss.ended
+    :timed_out | :canceled => fail Loss.no_prompt
+    :malformed => fail Loss.broken
+  }
+}
+
+fn Session.read_to_prompt(edit self) {
+  var chunk = List<u8>()
+  while not @dialect.is_prompt(@screen.cursor_line()) {
+    chunk.clear()
+    match Net.read(@terminal, edit chunk, read_bytes) {
+      :ok(_) => @screen.write(chunk)
+      :closed => fail Loss.ended
+      :timed_out | :canceled => fail Loss.no_prompt
+      :malformed => fail Loss.broken
+    }
+  }
+}
+
+// Whatever came after the prompt would be taken for the next statement's answer.
+fn Session.check_still_at_prompt(edit self) {
+  var chunk = List<u8>()
+  match Net.read_some(@terminal, edit chunk, read_bytes) {
+    :ok(_) => @screen.write(chunk)
+    :closed => fail Loss.ended
+    :broken => fail Loss.broken
+  }
+
+  if chunk.has('\n') or not @dialect.is_prompt(@screen.cursor_line()) { fail Loss.out_of_step }
+}
+
+// The console may have reset its terminal, as `stty sane` does.
+fn Session.restore_modes(self) {
+  :ok(modes) = Exec.modes(@terminal) else fail Loss.broken
+  :done = Exec.set_modes(@terminal, for_typing(modes)) else fail Loss.broken
+}
+
+// In canonical mode, Linux silently drops all of a line after its first 4,095 bytes.
+fn for_typing(take modes: exec.TerminalModes) -> exec.TerminalModes {
+  modes.set([:icanon, :echo], false)
+  modes
+}
