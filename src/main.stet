@@ -1,18 +1,108 @@
 import cli
+import exec
 import io
+import system
+import ./algebra { Algebra, Loss }
+import ./dialect { Dialect }
+import ./report
+import ./session { NotStarted, Session }
+import ./solver
 import ./stand_in/console
 
 // Reads an algebra console's pictures back into one-line formulas.
 type Action =
+  // submit the problems in a file or standard input, one on each line
+  | solve(file: cli.File?, Options)
   | stand_in  // run the practice console
 
+data Options {
+  console: cli.Setting?,   // the algebra program, in place of the practice console
+  arg: List<Text>,         // an argument for that program
+  prompt: Filled = "#: ",  // its prompt, with # for a number
+  terminator: Text = ";",  // what ends a statement
+  label: Filled?,          // what it writes to the left of an answer, with # for a number
+  error: List<Filled>,     // text that marks its error messages, in place of *****
+  timeout: Timeout = 1m,   // how long to wait for each prompt
+  pictures: Bool,          // show the pictures of verified formulas too
+} where console is not none or arg.is_empty(), "--arg needs --console"
+
+type Filled = Text where not it.is_empty(), "can't be empty"
+type Timeout = Duration where it > 0s, "must be more than 0s"
+
 Action is cli.Cli
+Options is cli.Cli { console as "--console PROGRAM" }
+
+fn Options.command(self) -> Command {
+  program = @console else return "/proc/self/exe stand-in"
+  exec.any_program(program.setting(), @arg)
+}
+
+fn Options.dialect(self) -> Dialect {
+  var chosen = Dialect { prompt: @prompt, terminator: @terminator, label: @label }
+  if not @error.is_empty() { chosen.error_marks = @error }
+  chosen
+}
+
+const exit_flagged: u8 = 1
+const exit_input_or_output: u8 = 2
+const exit_console: u8 = 3
+
+// Each answer is written as soon as it's known. Returns whether they were all verified.
+fn solve_each(take problems: io.Reader, options: Options) -> Bool {
+  var all_verified = true
+  while problems.read_line() is some(line) {
+    problem = line.trim().utf8_lossy()
+    if problem.is_empty() or problem.starts_with("#") { continue }
+
+    io.write_stdout(report.heading(problem))
+    if options.dialect().statement_in(problem) is some(statement) {
+      answer = solver.solve(statement)
+      io.write_stdout(report.describe(answer, always_draw: options.pictures))
+      if answer.verdict is not :verified(_) { all_verified = false }
+    } else {
+      io.write_stdout("skipped: a problem has to be one statement, with no control characters\n")
+      all_verified = false
+    }
+  }
+
+  all_verified
+}
+
+fn solve_file(file: Path?, options: Options) -> u8 {
+  problems = io.reader_or_stdin(file)
+  var running = Session.start(options.command(), options.dialect(), options.timeout)
+  all_verified = {
+    running.wait_until_ready()
+    with Algebra = edit running { solve_each(problems, options) }
+  } catch Loss(loss) {
+    ending = running.last_line().map(line => "; its last line was: {line.last_bytes(200)}") else ""
+    return complain(exit_console, loss.message + ending)
+  }
+
+  running.finish()
+  if all_verified { 0 } else { exit_flagged }
+}
+
+fn complain(exit_code: u8, message: Str) -> u8 {
+  io.report(exit_code, "formulas: {system.unquoted_line(message)}")
+}
+
+fn run(action: Action) -> u8 {
+  match action {
+    :solve(file, options) => solve_file(file?.path(), options)
+    :stand_in => {
+      console.run()
+      0
+    }
+  }
+}
 
 fn main() -> u8 {
   action = cli.read<Action>("formulas") catch e { return cli.report(e) }
-  match action {
-    :stand_in => console.run() catch e { return io.report(2, "formulas: {e}") }
+  run(action) catch e {
+    match e {
+      io.Error(failure) => complain(exit_input_or_output, "{failure}")
+      NotStarted(failure) => complain(exit_console, "the console didn't start: {failure.reason}")
+    }
   }
-
-  0
 }

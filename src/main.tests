@@ -1,4 +1,5 @@
 // These tests run the real main on a simulated machine. test/ tries it on real pseudo-terminals.
+import exec { Script, ScriptStep }
 import server/scenarios { CommandResult, run_command }
 
 fn with_tool(scene: fn()) { scenarios.run(main, autostart: false, scene) }
@@ -13,5 +14,77 @@ test "the stand-in answers each statement, and carries on after a mistake" with 
         + "\n4: \n 2\nx\n"
         + "\n5: ",
     }
+  })
+}
+
+// A console that gives these replies and then ends.
+fn replying(replies: [Str]) -> Script {
+  var steps: List<ScriptStep> = [:stdout("1: ")]
+  for reply in replies { steps.append([:read_until("\n"), :stdout("{reply}\n1: ")]) }
+  steps.append([:read_until("\n"), :stdout("out of memory\n")])
+  Script { steps }
+}
+
+test "each verdict is reported, and a flagged picture is kept as drawn" with scenarios {
+  with_tool(() => {
+    Exec.register("algebra", replying([
+      " 2\nx", " 2\nx", "x y", "y x", "a\n-\nb\n-\nc", "verified: x", "***** no", "",
+    ]))
+    problems = "# Homework\none;\n\ntwo\nthree\nfour\nfive\nsix\nseven; eight"
+    ended = run_command("solve --console algebra", input: problems)
+    expect ended.exit_code == 1
+    expect ended.stdout == """
+      > one;
+      verified: x^2
+      > two
+      mismatch: x*y
+        | x y
+        typed back, it drew:
+        | y x
+      > three
+      ambiguous: it could be a/(b/c) or (a/b)/c
+        | a
+        | -
+        | b
+        | -
+        | c
+      > four
+      unreadable: no formula fits this picture
+        | verified: x
+      > five
+      error: the console complained
+        | ***** no
+      > six
+      blank: the console drew nothing
+      > seven; eight
+      skipped: a problem has to be one statement, with no control characters
+
+      """
+  })
+}
+
+test "it exits with 0 if every answer is verified" with scenarios {
+  with_tool(() => {
+    Exec.register("algebra", replying([" 2\nx", " 2\nx"]))
+    expect run_command("solve --console algebra --pictures", input: "x*x")
+      == CommandResult { stdout: "> x*x\nverified: x^2\n  |  2\n  | x\n" }
+  })
+}
+
+test "earlier answers are kept when the console ends" with scenarios {
+  with_tool(() => {
+    Exec.register("algebra", replying(["x", "x"]))
+    expect run_command("solve --console algebra", input: "x\ny\nz") == CommandResult {
+      exit_code: 3,
+      stdout: "> x\nverified: x\n> y\n",
+      stderr: "formulas: the console ended; its last line was: out of memory\n",
+    }
+  })
+}
+
+test "a wrong command line or a missing file exits with 2" with scenarios {
+  with_tool(() => {
+    arguments = each("solve missing", "solve --prompt ''", "solve --timeout 0s", "solve --arg x")
+    expect run_command(arguments).exit_code == 2
   })
 }

@@ -1,0 +1,34 @@
+// Words an answer for the user. A console's own text only appears behind a bar, where it can't
+// pass for a verdict.
+import printf
+import ./picture { Picture }
+import ./solver { Answer, Verdict }
+
+pub fn heading(problem: Str) -> Text {
+  "> {printf.replace_control_chars(problem.replace("\t", " "))}\n"
+}
+
+pub fn describe(answer: Answer, always_draw: Bool) -> Text {
+  var text = "{headline(answer.verdict)}\n"
+  if always_draw or answer.verdict is not :verified(_) { text += quoted(answer.picture) }
+  if answer.verdict is :unverified(_, redrawn) {
+    text += "  typed back, it drew:\n{quoted(redrawn)}"
+  }
+
+  text
+}
+
+fn headline(verdict: Verdict) -> Text {
+  match verdict {
+    :verified(formula) => "verified: {formula}"
+    :unverified(formula, _) => "mismatch: {formula}"
+    :ambiguous(one, other) => "ambiguous: it could be {one} or {other}"
+    :unreadable => "unreadable: no formula fits this picture"
+    :complaint => "error: the console complained"
+    :silence => "blank: the console drew nothing"
+  }
+}
+
+fn quoted(picture: Picture) -> Text {
+  picture.rows.map(row => "  | {printf.replace_control_chars(row)}\n").join("")
+}
