@@ -1,9 +1,13 @@
 // What the solver needs from an algebra console.
 import ./picture { Picture }
+import ./window { Columns }
 
 pub port Algebra {
   // Types one statement, and waits for the next prompt.
   enter(statement: Str) within forever -> drew(Picture) | complained(Picture) | lost(Loss)
+
+  columns() readonly -> Columns
+  resize(columns: Columns) fails Loss
 }
 
 // After any of these, nobody can tell which statement the console's next output would belong to.

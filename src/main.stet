@@ -16,14 +16,15 @@ type Action =
   | stand_in  // run the practice console
 
 data Options {
-  console: cli.Setting?,   // the algebra program, in place of the practice console
-  arg: List<Text>,         // an argument for that program
+  console: cli.Setting?,  // the algebra program, in place of the practice console
+  arg: List<Text>,  // an argument for that program
   prompt: Filled = "#: ",  // its prompt, with # for a number
   terminator: Text = ";",  // what ends a statement
-  label: Filled?,          // what it writes to the left of an answer, with # for a number
-  error: List<Filled>,     // text that marks its error messages, in place of *****
-  timeout: Timeout = 1m,   // how long to wait for each prompt
-  pictures: Bool,          // show the pictures of verified formulas too
+  again: Text = "%",  // the statement that redraws the last answer, or "" to retype the problem
+  label: Filled?,  // what it writes to the left of an answer, with # for a number
+  error: List<Filled>,  // text that marks its error messages, in place of *****
+  timeout: Timeout = 1m,  // how long to wait for each prompt
+  pictures: Bool,  // show the pictures of verified formulas too
 } where console is not none or arg.is_empty(), "--arg needs --console"
 
 type Filled = Text where not it.is_empty(), "can't be empty"
@@ -56,7 +57,8 @@ fn solve_each(take problems: io.Reader, options: Options) -> Bool {
 
     io.write_stdout(report.heading(problem))
     if options.dialect().statement_in(problem) is some(statement) {
-      answer = solver.solve(statement)
+      again = if options.again.is_empty() { statement } else { options.again }
+      answer = solver.solve(statement, again)
       io.write_stdout(report.describe(answer, always_draw: options.pictures))
       if answer.verdict is not :verified(_) { all_verified = false }
     } else {

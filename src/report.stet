@@ -15,6 +15,9 @@ pub fn describe(answer: Answer, always_draw: Bool) -> Text {
     text += "  typed back, it drew:\n{quoted(redrawn)}"
   }
 
+  if answer.verdict is :changed(redrawn) { text += "  asked again, it drew:\n{quoted(redrawn)}" }
+  if answer.widened_to is some(columns) { text += "  (window widened to {columns} columns)\n" }
+
   text
 }
 
@@ -24,6 +27,8 @@ fn headline(verdict: Verdict) -> Text {
     :unverified(formula, _) => "mismatch: {formula}"
     :ambiguous(one, other) => "ambiguous: it could be {one} or {other}"
     :unreadable => "unreadable: no formula fits this picture"
+    :too_wide => "wrapped: even the widest window may not hold this picture"
+    :changed(_) => "changed: the wider window got a different answer (see --again)"
     :complaint => "error: the console complained"
     :silence => "blank: the console drew nothing"
   }

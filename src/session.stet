@@ -5,6 +5,7 @@ import tasks
 import ./algebra { Algebra, Loss }
 import ./dialect { Dialect }
 import ./screen { Screen }
+import ./window { Columns }
 
 // Dropping a Session kills the console, and all that it started.
 pub type Session {
@@ -13,11 +14,11 @@ pub type Session {
   dialect: Dialect,
   timeout: Duration,
   screen: Screen = Screen(),
+  width: Columns = window.first_columns,
 }
 
 pub data NotStarted { reason: Text }
 
-const first_columns = 80
 const rows = 0x7fff  // A console that pages its output shouldn't ever need to.
 const read_bytes = 1 << 16
 
@@ -28,7 +29,7 @@ pub fn Session.start(command: Command, dialect: Dialect, timeout: Duration) -> S
     error: :terminal,
     group: :tree(0s),
     rows,
-    columns: first_columns,
+    columns: window.first_columns,
     terminal_modes: for_typing(exec.TerminalModes {}),
     // A console may trust these variables over the size of its window.
     settings: [
@@ -71,6 +72,14 @@ pub Session is Algebra {
 
     picture = @dialect.picture_in(output, statement)
     if @dialect.is_error(picture) { :complained(picture) } else { :drew(picture) }
+  }
+
+  fn columns(self) -> Columns { @width }
+
+  // The kernel tells the console, by SIGWINCH.
+  fn resize(edit self, columns: Columns) {
+    :done = Exec.resize(@terminal, rows, columns) else fail Loss.broken
+    @width = columns
   }
 }
 

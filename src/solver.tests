@@ -3,13 +3,16 @@ import ./stand_in/calculator { Calculator }
 import ./stand_in/drawing
 
 // The stand-in, without a terminal.
-type FakeConsole { calculator: Calculator = Calculator() }
+type FakeConsole { calculator: Calculator = Calculator(), width: Columns = 80 }
 
 FakeConsole is Algebra {
   fn enter(edit self, statement: Str) -> Algebra.enter {
     tree = @calculator.answer(statement) catch _ { return :complained(Picture.of("no good")) }
-    :drew(Picture.of(drawing.draw(tree).text()))
+    :drew(Picture.of(drawing.draw(tree).wrapped(@width)))
   }
+
+  fn columns(self) -> Columns { @width }
+  fn resize(edit self, columns: Columns) { @width = columns }
 }
 
 with Algebra = FakeConsole {}
@@ -58,4 +61,35 @@ test "whatever the stand-in draws is verified as its own answer, or flagged" (
   expected = reference.answer(problem) catch _ { return }
   verdict = solve(problem).verdict
   expect verdict is :ambiguous(_, _) or verdict == :verified(formula.write(expected))
+}
+
+test "a wrapped answer is recalled in a wider window, so an assignment isn't made twice" {
+  _ = solve("n: 1")
+  answer = solve("n: n*10^400")
+  expect answer.verdict == :verified("1" + "0".repeat(400)) and answer.widened_to == 1280
+  expect typed()[2..5] == ["n: n*10^400", "%", "%"]
+}
+
+test "every digit is kept, on either side of a window's edge" {
+  digits = "1234567890".repeat(33).first_bytes(each(80, 320) + each(-5..5))
+  problem = each("{digits}", "{digits}/x", "x^{digits}", "{digits} - x", "matrix([{digits}, x])")
+  expect solve(problem).verdict == :verified(problem)
+}
+
+test "another answer isn't taken for the one that wrapped" {
+  answer = solve("10^100", again: each("ws", "1/0", "10^101"))
+  expect answer.verdict is :changed(_) and answer.picture.text().count("0") == 100
+}
+
+test "the widest window is used to its edge, and what overflows it is kept as drawn" {
+  expect solve("1/" + "x".repeat(65_534)).verdict is :verified(_)
+  answer = solve("1/" + "x".repeat(65_536))
+  expect answer.verdict == :too_wide and answer.picture.text().count("x") == 65_536
+}
+
+test "a console that ignores its window's size gets no formula" {
+  wrapped = Picture.of("1".repeat(80) + "\n234")
+  Algebra.enter.answer_next(:drew(wrapped))
+  Algebra.enter.answer_next(:drew(wrapped))
+  expect solve("x") == Answer { picture: wrapped, verdict: :unreadable, widened_to: 320 }
 }
