@@ -16,7 +16,7 @@ pub fn describe(answer: Answer, always_draw: Bool) -> Text {
   }
 
   if answer.verdict is :changed(redrawn) { text += "  asked again, it drew:\n{quoted(redrawn)}" }
-  if answer.widened_to is some(columns) { text += "  (window widened to {columns} columns)\n" }
+  if answer.was_widened { text += "  (window widened to {answer.columns} columns)\n" }
 
   text
 }

@@ -66,7 +66,7 @@ test "whatever the stand-in draws is verified as its own answer, or flagged" (
 test "a wrapped answer is recalled in a wider window, so an assignment isn't made twice" {
   _ = solve("n: 1")
   answer = solve("n: n*10^400")
-  expect answer.verdict == :verified("1" + "0".repeat(400)) and answer.widened_to == 1280
+  expect answer.verdict == :verified("1" + "0".repeat(400)) and answer.columns == 1280
   expect typed()[2..5] == ["n: n*10^400", "%", "%"]
 }
 
@@ -91,5 +91,6 @@ test "a console that ignores its window's size gets no formula" {
   wrapped = Picture.of("1".repeat(80) + "\n234")
   Algebra.enter.answer_next(:drew(wrapped))
   Algebra.enter.answer_next(:drew(wrapped))
-  expect solve("x") == Answer { picture: wrapped, verdict: :unreadable, widened_to: 320 }
+  expect solve("x")
+    == Answer { picture: wrapped, verdict: :unreadable, columns: 320, was_widened: true }
 }
