@@ -25,8 +25,17 @@ pub fn Dialect.statement_in(self, problem: Str) -> Text? {
     return none
   }
 
-  if not @terminator.is_empty() and statement.contains(@terminator) { return none }
+  if @has_terminator(statement) { return none }
   statement
+}
+
+// Macsyma and REDUCE end a statement at either a semicolon or a dollar sign.
+fn Dialect.has_terminator(self, text: Str) -> Bool {
+  match @terminator {
+    "" => false
+    ";" | "$" => text.has(';') or text.has('$')
+    else => text.contains(@terminator)
+  }
 }
 
 // Returns the picture in what the console printed between a statement and the next prompt.

@@ -6,7 +6,8 @@ test "a prompt is a whole line, with any number" {
 
 test "a problem is one statement, with or without its terminator" {
   expect Dialect {}.statement_in(each("a + b", " a +\tb; ")) == "a + b"
-  expect Dialect {}.statement_in(each("a; b", "a;;", ";", "a\rb", "a\u{3}", "a\u{7f}")) is none
+  expect Dialect {}.statement_in(each("a; b", "a$ b", "a;;", ";", "a\rb", "a\u{3}", "a\u{7f}"))
+    is none
   expect Dialect { terminator: "" }.statement_in("a") == "a"
 }
 
