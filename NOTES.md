@@ -11,3 +11,16 @@
 4. A picture with two possible readings is kept as drawn and flagged.
 5. An answer that wraps is asked for again in a wider window, and a piece of one is never passed off as the whole.
 6. I never get one problem's answer under another problem.
+
+## Other rules
+- Blank lines, and lines that begin with `#`, aren't problems.
+- A line is skipped if it has a control character, or a terminator anywhere but its end. If the terminator is `;` or `$`, the other one isn't allowed anywhere.
+- Two pictures are the same if they differ only in their margins and labels.
+- Parentheses that change no grouping, as in `(a b) + c`, are dropped. Those in `(a + b) + c` are kept.
+- Of two stacked bars, the longer is the main one. Equal bars are ambiguous unless a sign or an operand beside them shows the baseline. A label or another cell of a matrix doesn't count.
+- `f(x)` is a call, and `f (x)` is a product.
+- The window starts at 80 columns, grows fourfold at a time, and never shrinks. Since a wrap may leave no mark, it also grows for a picture of several rows that fills about half of it.
+- Asking again and typing back are statements like any other. They advance the console's line numbers, and after a mismatch `%` is what the formula drew.
+- If the console ends, times out or prints out of turn, the run stops, since later problems may depend on earlier ones. Answers so far have been written. The console and all that it started are killed when the tool ends.
+- A picture that's nested more than 1,000 deep, or about 500 in exponents, is unreadable.
+- The stand-in refuses a power or a factorial of more than about 300,000 digits, and may refuse a power from half that size.
