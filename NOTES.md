@@ -19,7 +19,8 @@
 - Parentheses that change no grouping, as in `(a b) + c`, are dropped. Those in `(a + b) + c` are kept.
 - Of two stacked bars, the longer is the main one. Equal bars are ambiguous unless a sign or an operand beside them shows the baseline. A label or another cell of a matrix doesn't count.
 - `f(x)` is a call, and `f (x)` is a product.
-- The window starts at 80 columns, grows fourfold at a time, and never shrinks. Since a wrap may leave no mark, it also grows for a picture of several rows that fills about half of it.
+- The window starts at 80 columns, grows fourfold at a time, and never shrinks. It grows when a line, with its label and indent, has ink in the last four columns. Since a wrap may leave no mark, it also grows for a picture of several rows that fills about half of it.
+- The answer in the wider window has to have the same letters and digits as before, or be the earlier picture with what the edge had clipped off.
 - Asking again and typing back are statements like any other. They advance the console's line numbers, and after a mismatch `%` is what the formula drew.
 - If the console ends, times out or prints out of turn, the run stops, since later problems may depend on earlier ones. Answers so far have been written. The console and all that it started are killed when the tool ends.
 - A picture that's nested more than 1,000 deep, or about 500 in exponents, is unreadable.

@@ -1,10 +1,10 @@
 // What the solver needs from an algebra console.
-import ./picture { Picture }
+import ./picture { Display, Picture }
 import ./window { Columns }
 
 pub port Algebra {
   // Types one statement, and waits for the next prompt.
-  enter(statement: Str) within forever -> drew(Picture) | complained(Picture) | lost(Loss)
+  enter(statement: Str) within forever -> drew(Display) | complained(Picture) | lost(Loss)
 
   columns() readonly -> Columns
   resize(columns: Columns) fails Loss

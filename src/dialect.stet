@@ -1,6 +1,6 @@
 // The habits in which consoles differ. The defaults are the stand-in's.
 import ./expr
-import ./picture { Picture }
+import ./picture { Display, Picture }
 
 // In `prompt` and `label`, a # stands for a number.
 pub data Dialect {
@@ -39,12 +39,21 @@ fn Dialect.has_terminator(self, text: Str) -> Bool {
 }
 
 // Returns the picture in what the console printed between a statement and the next prompt.
-pub fn Dialect.picture_in(self, output: Str, statement: Str) -> Picture {
-  Picture.of(@without_echo(output, statement).lines().map(line => @without_label(line)).join("\n"))
+pub fn Dialect.display_in(self, output: Str, statement: Str) -> Display {
+  // No line goes beyond the reach, with its label and its indent. Only an echo is left out.
+  claim every line in @without_echo(output, statement).lines() {
+    line.trim_end().size <= result.reach
+  }
+
+  drawn = @without_echo(output, statement)
+  Display {
+    picture: Picture.of(drawn.lines().map(line => @without_label(line)).join("\n")),
+    reach: picture.reach(drawn),
+  }
 }
 
-pub fn Dialect.is_error(self, picture: Picture) -> Bool {
-  picture.rows.any(row => @error_marks.any(mark => row.contains(mark)))
+pub fn Dialect.is_error(self, message: Picture) -> Bool {
+  message.rows.any(row => @error_marks.any(mark => row.contains(mark)))
 }
 
 // The terminal's echo is off, but a console with a line editor may have its own.

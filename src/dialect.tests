@@ -13,10 +13,16 @@ test "a problem is one statement, with or without its terminator" {
 
 test "the echo and the label aren't part of the picture" {
   dialect = Dialect { label: "(d#)" }
-  expect dialect.picture_in("x^2;\n        2\n(d12)  x\n", "x^2").rows == [" 2", "x"]
-  expect dialect.picture_in("x;\n", "x").height() == 0
+  expect dialect.display_in("x^2;\n        2\n(d12)  x\n", "x^2").picture.rows == [" 2", "x"]
+  expect dialect.display_in("x;\n", "x").picture.height() == 0
+}
+
+test "the reach counts a label and an indent, but not the echo or blanks at the end" {
+  output = each("(d1) 42", "     42  ", "(d1) 42\n\n 7")
+  expect Dialect { label: "(d#)" }.display_in("40 + 1 + 1;\n{output}\n", "40 + 1 + 1").reach == 7
 }
 
 test "with no terminator, an answer that repeats the problem is kept" {
-  expect Dialect { terminator: "" }.picture_in(each("42\n", "42\n42\n"), "42").rows == ["42"]
+  expect Dialect { terminator: "" }.display_in(each("42\n", "42\n42\n"), "42").picture.rows
+    == ["42"]
 }

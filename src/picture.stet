@@ -29,3 +29,18 @@ pub fn Picture.text(self) -> Text { @rows.join("\n") }
 
 // A row is blank beyond its end.
 pub fn Picture.at(self, row: Int, column: Int) -> u8 { @rows[row].get(column) else ' ' }
+
+// Returns what a window would leave of the picture, if it had room for only this many columns.
+pub fn Picture.clipped(self, width: Int) -> Picture {
+  Picture.of(@rows.map(row => row.first_bytes(width)).join("\n"))
+}
+
+// A picture where it stood on the screen. `reach` counts the columns from the window's left edge to
+// its last ink, so it includes the label and the margin that the picture has lost.
+pub data Display { picture: Picture, reach: Int }
+
+pub fn Display.of(text: Str) -> Display {
+  Display { picture: Picture.of(text), reach: reach(text) }
+}
+
+pub fn reach(text: Str) -> Int { text.lines().map(line => line.trim_end().size).max() else 0 }

@@ -70,8 +70,8 @@ pub Session is Algebra {
       return :lost(loss)
     }
 
-    picture = @dialect.picture_in(output, statement)
-    if @dialect.is_error(picture) { :complained(picture) } else { :drew(picture) }
+    display = @dialect.display_in(output, statement)
+    if @dialect.is_error(display.picture) { :complained(display.picture) } else { :drew(display) }
   }
 
   fn columns(self) -> Columns { @width }

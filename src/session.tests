@@ -1,5 +1,5 @@
 import exec { FakeExec, FakeStreams, Script, ScriptStep, Scripts }
-import ./picture { Picture }
+import ./picture { Display, Picture }
 
 with Exec, Scripts = FakeExec.new(), Net = FakeStreams.new()
 
@@ -21,7 +21,7 @@ test "an answer lasts until the next prompt, however slowly it comes" {
     :stdout(": "),
     :read_to_end,
   ]) {
-    expect Algebra.enter("x^2") == :drew(Picture.of(" 2\nx"))
+    expect Algebra.enter("x^2") == :drew(Display.of(" 2\nx"))
   }
 
   expect Exec.stdin_of(0) == "x^2;\n"

@@ -1,7 +1,7 @@
 // Takes one problem through the console: asks it, reads the picture, and types the formula back.
 import ./algebra { Algebra, Loss }
 import ./formula
-import ./picture { Picture }
+import ./picture { Display, Picture }
 import ./reader
 import ./window { Columns }
 
@@ -28,16 +28,17 @@ pub fn solve(statement: Str, again: Str = "%") -> Answer {
   // A verified formula was typed after the problem, and the console drew the same picture from it.
   claim if succeeds and result.verdict is :verified(text) {
     Algebra.enter.calls.size >= 2
-      and last Algebra.enter(typed) returned reply
+      and last Algebra.enter(typed) returned :drew(redrawn)
       and typed == text
-      and reply == :drew(result.picture)
+      and redrawn.picture == result.picture
   }
 
   // Whatever the verdict, the picture is what the console gave for the problem or its repeat.
   claim if succeeds {
     any Algebra.enter(typed) returned reply {
       (typed == statement or typed == again)
-        and (reply == :drew(result.picture) or reply == :complained(result.picture))
+        and (reply == :complained(result.picture)
+          or (reply is :drew(drawn) and drawn.picture == result.picture))
     }
   }
 
@@ -46,14 +47,20 @@ pub fn solve(statement: Str, again: Str = "%") -> Answer {
     reader.read_picture(result.picture) is :clear(tree) and text == formula.write(tree)
   }
 
-  // Nor is one given for a picture that reaches the window's edge. A picture of several rows has to
-  // fit in half of the window, unless that's as wide as it gets and the formula is verified.
+  // Nor is one given unless the picture was drawn in the final window, and left its last four
+  // columns empty. A picture of several rows has to leave room for a second one beside it, unless
+  // the window is as wide as it gets and the formula is verified.
   claim if succeeds and result.verdict is :verified(_) | :unverified(_, _) {
-    result.picture.width() < result.columns
+    latest_answer() is some(:drew(drawn))
+      and drawn.picture == result.picture
+      and drawn.reach + 4 <= result.columns
       and (result.picture.height() <= 1
-        or 2 * result.picture.width() < result.columns
+        or drawn.reach + result.picture.width() < result.columns
         or (result.columns == 65_535 and result.verdict is :verified(_)))
   }
+
+  // The window is widened once after each answer that didn't fit, and then it's asked for again.
+  claim before Algebra.resize(_) { Algebra.enter.calls.size == Algebra.resize.calls.size + 1 }
 
   claim if succeeds {
     if result.was_widened {
@@ -64,34 +71,42 @@ pub fn solve(statement: Str, again: Str = "%") -> Answer {
   }
 
   var columns = Algebra.columns(), was_widened = false
-  var picture = match ask(statement) {
+  var display = match ask(statement) {
     :complaint(message) => return Answer { picture: message, verdict: :complaint, columns }
     :drawing(drawn) => drawn
   }
 
-  while window.may_have_wrapped(picture, columns) {
+  while window.may_have_wrapped(display, columns) {
+    invariant Algebra.enter.calls.size == Algebra.resize.calls.size + 1
+    invariant latest_answer() == :drew(display)
+
+    picture = display.picture
     if columns == window.max_columns {
-      return Answer { picture, verdict: judge_at_widest(picture), columns, was_widened }
+      return Answer { picture, verdict: judge_at_widest(display), columns, was_widened }
     }
 
-    columns = window.wider(columns)
+    narrow = columns
+    columns = window.wider(narrow)
     Algebra.resize(columns)
     was_widened = true
-    picture = match ask(again) {
-      :drawing(redrawn) if window.could_be_same_answer(picture, redrawn) => redrawn
-      :drawing(redrawn) | :complaint(redrawn) => {
-        return Answer { picture, verdict: :changed(redrawn), columns, was_widened }
-      }
+    display = match ask(again) {
+      :drawing(redrawn) if window.could_be_same_answer(display, narrow, redrawn.picture) => redrawn
+      other => return Answer { picture, verdict: :changed(other.picture()), columns, was_widened }
     }
   }
 
-  Answer { picture, verdict: judge(picture), columns, was_widened }
+  Answer { picture: display.picture, verdict: judge(display.picture), columns, was_widened }
+}
+
+// The console's reply to the problem, or if the window was widened, its first reply after that.
+spec fn latest_answer() -> Algebra.enter? {
+  Algebra.enter.calls.get(Algebra.resize.calls.size)?.result
 }
 
 // No wider window can show whether this picture is whole, so only a verified formula is given.
-fn judge_at_widest(picture: Picture) -> Verdict {
-  if window.touches_edge(picture, window.max_columns) { return :too_wide }
-  if judge(picture) is :verified(text) { :verified(text) } else { :too_wide }
+fn judge_at_widest(display: Display) -> Verdict {
+  if window.is_at_edge(display, window.max_columns) { return :too_wide }
+  if judge(display.picture) is :verified(text) { :verified(text) } else { :too_wide }
 }
 
 fn judge(picture: Picture) -> Verdict {
@@ -107,20 +122,28 @@ fn judge(picture: Picture) -> Verdict {
 
 fn type_back(text: Str, picture: Picture) -> Verdict {
   claim if succeeds {
-    (result is :verified(_)) == (last Algebra.enter returned reply and reply == :drew(picture))
+    (result is :verified(_))
+      == (last Algebra.enter returned :drew(redrawn) and redrawn.picture == picture)
   }
 
   match ask(text) {
-    :drawing(redrawn) if redrawn == picture => :verified(text)
-    :drawing(redrawn) | :complaint(redrawn) => :unverified(text, redrawn)
+    :drawing(redrawn) if redrawn.picture == picture => :verified(text)
+    other => :unverified(text, other.picture())
   }
 }
 
-type Reply = drawing(Picture) | complaint(Picture)
+type Reply = drawing(Display) | complaint(Picture)
+
+fn Reply.picture(self) -> Picture {
+  match self {
+    :drawing(display) => display.picture
+    :complaint(message) => message
+  }
+}
 
 fn ask(statement: Str) -> Reply {
   match Algebra.enter(statement) {
-    :drew(picture) => :drawing(picture)
+    :drew(display) => :drawing(display)
     :complained(picture) => :complaint(picture)
     :lost(loss) => fail loss
     :timed_out | :canceled => fail Loss.no_prompt

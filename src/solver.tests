@@ -2,13 +2,25 @@ import ./samples
 import ./stand_in/calculator { Calculator }
 import ./stand_in/drawing
 
+// What a console does with a line that's too long. One that clips may leave its last column unused.
+type Overflow = wraps | clips | clips_early
+
 // The stand-in, without a terminal.
-type FakeConsole { calculator: Calculator = Calculator(), width: Columns = 80 }
+type FakeConsole {
+  calculator: Calculator = Calculator(),
+  width: Columns = 80,
+  indent: u8 = 0,
+  overflow: Overflow = :wraps,
+}
 
 FakeConsole is Algebra {
   fn enter(edit self, statement: Str) -> Algebra.enter {
     tree = @calculator.answer(statement) catch _ { return :complained(Picture.of("no good")) }
-    :drew(Picture.of(drawing.draw(tree).wrapped(@width)))
+    block = drawing.draw(tree)
+    room = @width - @indent - if @overflow is :clips_early { 1 } else { 0 }
+    drawn = if @overflow is :wraps { block.wrapped(room) } else { block.text() }
+    lines = drawn.lines().map(line => " ".repeat(@indent) + line.first_bytes(room))
+    :drew(Display.of(lines.join("\n")))
   }
 
   fn columns(self) -> Columns { @width }
@@ -41,21 +53,26 @@ test "a complaint isn't read as a product of its words" {
 }
 
 test "silence and strange pictures are reported" {
-  Algebra.enter.answer_next(:drew(Picture.of("")))
+  Algebra.enter.answer_next(:drew(Display.of("")))
   expect solve("x").verdict == :silence
-  Algebra.enter.answer_next(:drew(Picture.of("x = 1")))
+  Algebra.enter.answer_next(:drew(Display.of("x = 1")))
   expect solve("x").verdict == :unreadable
 }
 
 test "nothing is verified by a console that's gone" {
-  Algebra.enter.answer_next(:drew(Picture.of("x")))
+  Algebra.enter.answer_next(:drew(Display.of("x")))
   Algebra.enter.answer_next(each(:lost(:ended), :timed_out, :malformed))
   expect solve("x") fails Loss(_)
 }
 
+type Indent = u8 where it <= 40
+
 test "whatever the stand-in draws is verified as its own answer, or flagged" (
   steps: samples.Steps,
+  indent: Indent,
+  overflow: Overflow,
 ) {
+  (Algebra.indent, Algebra.overflow) = (indent, overflow)
   problem = formula.write(samples.tree_of(steps))
   var reference = Calculator()
   expected = reference.answer(problem) catch _ { return }
@@ -76,21 +93,34 @@ test "every digit is kept, on either side of a window's edge" {
   expect solve(problem).verdict == :verified(problem)
 }
 
+test "an answer is whole, wherever a console clips it" {
+  (Algebra.indent, Algebra.overflow) = (each(0, 4), each(:clips, :clips_early))
+  name = "x".repeat(each(68..82))
+  problem = each("{name} + y", "{name}*y^2", "1/{name} - y", "matrix([{name}, y])")
+  expect solve(problem).verdict == :verified(problem)
+}
+
 test "another answer isn't taken for the one that wrapped" {
   answer = solve("10^100", again: each("ws", "1/0", "10^101"))
   expect answer.verdict is :changed(_) and answer.picture.text().count("0") == 100
 }
 
-test "the widest window is used to its edge, and what overflows it is kept as drawn" {
-  expect solve("1/" + "x".repeat(65_534)).verdict is :verified(_)
+test "the widest window is used nearly to its edge, and what overflows it is kept as drawn" {
+  expect solve("1/" + "x".repeat(65_531)).verdict is :verified(_)
+  expect solve("1/" + "x".repeat(65_532)).verdict == :too_wide
   answer = solve("1/" + "x".repeat(65_536))
   expect answer.verdict == :too_wide and answer.picture.text().count("x") == 65_536
 }
 
+test "an answer that even the widest window clips at a blank gets no formula" {
+  Algebra.overflow = :clips
+  expect solve("1/" + "x".repeat(65_534) + " + y").verdict == :too_wide
+}
+
 test "a console that ignores its window's size gets no formula" {
-  wrapped = Picture.of("1".repeat(80) + "\n234")
+  wrapped = Display.of("1".repeat(80) + "\n234")
   Algebra.enter.answer_next(:drew(wrapped))
   Algebra.enter.answer_next(:drew(wrapped))
   expect solve("x")
-    == Answer { picture: wrapped, verdict: :unreadable, columns: 320, was_widened: true }
+    == Answer { picture: wrapped.picture, verdict: :unreadable, columns: 320, was_widened: true }
 }

@@ -44,6 +44,20 @@ while True:
     assert f"verified: {problem}\n  (window widened" in run.stdout, run
 
 
+def test_lines_that_are_clipped_behind_a_label_or_an_indent():
+    console = r"""
+import os, sys
+while True:
+    line = input("1: ").rstrip(";")
+    if line != "%":
+        answer = eval(line.replace("^", "**"))
+    print(f"{sys.argv[1]}{answer}"[:os.get_terminal_size().columns])
+"""
+    for start in ("(d1) ", "    ", "\t", ""):
+        run = solve("2^300", sys.executable, console, f"--arg={start}", "--label", "(d#)")
+        assert run.returncode == 0 and f"verified: {2**300}\n" in run.stdout, run
+
+
 def test_long_line_after_the_console_resets_its_terminal():
     console = 'while stty sane; printf "1: "; read -r line; do echo "${line%;}"; done'
     digits = "1234567890" * 1000
