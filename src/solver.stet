@@ -59,7 +59,64 @@ pub fn solve(statement: Str, again: Str = "%") -> Answer {
         or (result.columns == 65_535 and result.verdict is :verified(_)))
   }
 
-  // The window is widened once after each answer that didn't fit, and then it's asked for again.
+  // A picture that was drawn with room to spare gets the verdict that its readings call for: a
+  // formula if it has one, and a flag if it has two.
+  claim if succeeds and latest_answer() is some(:drew(drawn)) {
+    if result.verdict is not :changed(_) and has_room_to_spare(drawn, result.columns) {
+      result.picture == drawn.picture
+        and if drawn.picture.height() == 0 {
+          result.verdict == :silence
+        } else {
+          match reader.read_picture(drawn.picture) {
+            :clear(_) => result.verdict is :verified(_) | :unverified(_, _)
+            :ambiguous(one, other) => result.verdict is :ambiguous(first, second)
+              and first == formula.write(one)
+              and second == formula.write(other)
+            :unreadable => result.verdict == :unreadable
+          }
+        }
+    }
+  }
+
+  // A picture with two readings never gets a formula, whatever its width, and nothing is typed
+  // back.
+  claim if succeeds and reader.read_picture(result.picture) is :ambiguous(_, _) {
+    result.verdict is not :verified(_) | :unverified(_, _)
+      and Algebra.enter.calls.size == Algebra.resize.calls.size + 1
+  }
+
+  // Each other flag has its cause in what the console did.
+  claim if succeeds {
+    match result.verdict {
+      :complaint => Algebra.enter.calls.size == 1 and latest_answer() == :complained(result.picture)
+      :too_wide => result.columns == 65_535
+      :unverified(text, other) => last Algebra.enter(typed) returned reply
+        and typed == text
+        and (reply == :complained(other)
+          or (reply is :drew(drawn) and drawn.picture == other and other != result.picture))
+      :changed(other) => result.was_widened
+        and (latest_answer() == :complained(other)
+          or (latest_answer() is some(:drew(drawn))
+            and drawn.picture == other
+            and not window.has_same_characters(result.picture, other)))
+      else => true
+    }
+  }
+
+  // It gives up just when the console is lost.
+  claim fails
+    == (Algebra.resize failed _
+      or any Algebra.enter returned reply { reply is not :drew(_) | :complained(_) })
+
+  // The problem is typed first, and each time that the window is widened, it's asked for again.
+  claim before Algebra.enter(typed) {
+    if Algebra.enter.calls.size == 0 {
+      typed == statement
+    } else if Algebra.enter.calls.size == Algebra.resize.calls.size {
+      typed == again
+    }
+  }
+
   claim before Algebra.resize(_) { Algebra.enter.calls.size == Algebra.resize.calls.size + 1 }
 
   claim if succeeds {
@@ -96,6 +153,11 @@ pub fn solve(statement: Str, again: Str = "%") -> Answer {
   }
 
   Answer { picture: display.picture, verdict: judge(display.picture), columns, was_widened }
+}
+
+spec fn has_room_to_spare(drawn: Display, columns: Int) -> Bool {
+  drawn.reach + 4 <= columns
+    and (drawn.picture.height() <= 1 or drawn.reach + drawn.picture.width() + 16 <= columns)
 }
 
 // The console's reply to the problem, or if the window was widened, its first reply after that.

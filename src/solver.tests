@@ -48,6 +48,19 @@ test "an ambiguous picture is kept, and nothing is typed back" {
   expect typed() == ["a/b/c"]
 }
 
+test "an ambiguous picture is flagged once it has been drawn whole" {
+  name = "a".repeat(100)
+  answer = solve("{name}/b/c")
+  expect answer.verdict == :ambiguous("{name}/(b/c)", "({name}/b)/c") and answer.columns == 320
+  expect typed() == ["{name}/b/c", "%"]
+}
+
+test "a formula that the console rejects isn't verified" {
+  Algebra.enter.answer_next(:drew(Display.of("x")))
+  Algebra.enter.answer_next(:complained(Picture.of("x")))
+  expect solve("x").verdict == :unverified("x", Picture.of("x"))
+}
+
 test "a complaint isn't read as a product of its words" {
   expect solve("1/0") == Answer { picture: Picture.of("no good"), verdict: :complaint }
 }

@@ -30,8 +30,12 @@ pub fn wider(columns: Columns) -> Columns { min(4 * columns, max_columns) }
 // Wrapping moves letters and digits about, but neither adds nor drops any. Clipping drops all
 // that's beyond the edge, and moves nothing. `columns` is the width of the narrow window.
 pub fn could_be_same_answer(narrow: Display, columns: Columns, wide: Picture) -> Bool {
-  letters_and_digits(narrow.picture) == letters_and_digits(wide)
+  has_same_characters(narrow.picture, wide)
     or (is_at_edge(narrow, columns) and wide.clipped(narrow.picture.width()) == narrow.picture)
+}
+
+pub fn has_same_characters(one: Picture, other: Picture) -> Bool {
+  letters_and_digits(one) == letters_and_digits(other)
 }
 
 fn letters_and_digits(picture: Picture) -> List<u8> {
