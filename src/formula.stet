@@ -1,13 +1,19 @@
 // Writes a tree as a one-line formula.
 import ./expr { Expr, Term }
-import ./tokens { Token }
+import ./meaning { link_of, shape_of, shape_of_row }
+import ./spelling
+import ./tokens { Token, symbols }
 
 pub fn write(tree: Expr) -> Text { tokens.join(spell(tree)) }
 
 // How tightly an expression holds together, loosest first.
 type Binding = sum | negation | product | power | atom
 
+spec fn level(tightness: Binding) -> Int { meaning.sum_level + Int(tightness) }
+
 fn binding(tree: Expr) -> Binding {
+  claim level(result) == spelling.tightness(shape_of(tree))
+
   match tree {
     :sum(_, _) => :sum
     :negation(_) => :negation
@@ -19,6 +25,8 @@ fn binding(tree: Expr) -> Binding {
 
 // Consoles disagree about a^b^c, and people about a/b*c, so neither is ever written.
 pub fn spell(tree: Expr) -> List<Token> {
+  claim symbols(result) == spelling.bare(shape_of(tree))
+
   match tree {
     :number(digits) => [:number(digits)]
     :name(name) => [:name(name)]
@@ -34,26 +42,46 @@ pub fn spell(tree: Expr) -> List<Token> {
 }
 
 pub fn parenthesized(inside: [Token]) -> List<Token> {
+  claim symbols(result) == spelling.enclosed('(', symbols(inside), ')')
+
   [Token.mark(:open)] + inside + [:mark(:close)]
 }
 
 fn operand(tree: Expr, at_least: Binding) -> List<Token> {
+  claim symbols(result) == spelling.as_operand(shape_of(tree), level(at_least))
+
   if Int(binding(tree)) < Int(at_least) { parenthesized(spell(tree)) } else { spell(tree) }
 }
 
 fn series(items: [Expr], separator: tokens.Mark, at_least: Binding) -> List<Token> {
+  proved require items.size > 0
+  proved require (separator == :comma and at_least == :sum)
+    or (separator == :times and at_least == :power and items.size > 1)
+  claim symbols(result)
+    == spelling.bare(meaning.joined(tokens.character(separator), items.map(item => shape_of(item))))
+
+  spec operator = tokens.character(separator)
+  spec shapes = items.map(item => shape_of(item))
   var spelled = List<Token>()
   for index, item in items {
+    invariant symbols(spelled) == spelling.separated(operator, shapes[..index])
+
     if index > 0 { spelled.push(:mark(separator)) }
     spelled.append(operand(item, at_least))
   }
 
+  prove spelling.tightness(shapes[0]) >= meaning.sum_level by { spelling.tree_reads_back(items[0]) }
+  proof spelling.joined_is_separated(operator, shapes)
   spelled
 }
 
 fn signed_terms(terms: [Term]) -> List<Token> {
+  claim symbols(result) == spelling.bare_links(terms.map(term => link_of(term)))
+
   var spelled = List<Token>()
-  for term in terms {
+  for index, term in terms {
+    invariant symbols(spelled) == spelling.bare_links(terms[..index].map(each => link_of(each)))
+
     spelled.push(:mark(if term.is_subtracted { :minus } else { :plus }))
     spelled.append(operand(term.value, :product))
   }
@@ -62,11 +90,18 @@ fn signed_terms(terms: [Term]) -> List<Token> {
 }
 
 fn matrix_rows(rows: [expr.Exprs]) -> List<Token> {
+  proved require rows.size > 0
+  claim symbols(result) == spelling.bare(meaning.joined(',', rows.map(row => shape_of_row(row))))
+
+  spec shapes = rows.map(row => shape_of_row(row))
   var spelled = List<Token>()
   for index, row in rows {
+    invariant symbols(spelled) == spelling.separated(',', shapes[..index])
+
     if index > 0 { spelled.push(:mark(:comma)) }
     spelled.append([Token.mark(:open_row)] + series(row, :comma, :sum) + [:mark(:close_row)])
   }
 
+  proof spelling.joined_is_separated(',', shapes)
   spelled
 }

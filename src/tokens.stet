@@ -1,6 +1,7 @@
 // The words and marks that a one-line formula is made of.
 import scan
 import ./expr { Digits, Name }
+import ./meaning { Symbol }
 
 pub type Token = number(Digits) | name(Name) | mark(Mark)
 
@@ -15,6 +16,31 @@ pub table Mark | text: Str {
   close        | ")"
   open_row     | "["
   close_row    | "]"
+}
+
+pub spec fn symbols(tokens: [Token]) -> [Symbol] { tokens.map(token => symbol(token)) }
+
+pub spec fn symbol(token: Token) -> Symbol {
+  match token {
+    :number(digits) => :word(digits.bytes)
+    :name(name) => :word(name.bytes)
+    :mark(mark) => :mark(character(mark))
+  }
+}
+
+pub spec fn character(mark: Mark) -> u8 {
+  match mark {
+    :plus => '+'
+    :minus => '-'
+    :times => '*'
+    :over => '/'
+    :caret => '^'
+    :comma => ','
+    :open => '('
+    :close => ')'
+    :open_row => '['
+    :close_row => ']'
+  }
 }
 
 pub fn Token.ends_operand(self) -> Bool { self is :number(_) | :name(_) | :mark(:close) }

@@ -1,0 +1,308 @@
+// The proof that a formula's parentheses are enough. `bare` writes a shape as the writer does, and
+// the lemmas show that `meaning.parse` reads the same shape back.
+import ./expr { Expr }
+import ./meaning {
+  Link, Links, Parsed, Shape, Symbol, atom_level, level_of, list_level, negation_level, parse,
+  parse_links, product_level, shape_of, sum_level,
+}
+
+// The tightest level at which a shape needs no parentheses.
+pub spec fn tightness(shape: Shape) -> Int {
+  match shape {
+    :word(_) | :call(_, _) | :row(_) => atom_level
+    :negation(_) => negation_level
+    :chain(_, rest) => if rest.first() is some(link) { level_of(link.operator) } else { -1 }
+  }
+}
+
+pub spec fn bare(shape: Shape) -> [Symbol] {
+  match shape {
+    :word(word) => [Symbol.word(word)]
+    :call(function, arguments) => [Symbol.word(function)] + enclosed('(', bare(arguments), ')')
+    :row(cells) => enclosed('[', bare(cells), ']')
+    :negation(value) => [Symbol.mark('-')] + grouped(bare(value), value, product_level)
+    :chain(first, rest) => grouped(bare(first), first, tightness(shape) + 1)
+      + rest.flat_map(link => linked(bare(link.operand), link))
+  }
+}
+
+pub spec fn as_operand(shape: Shape, level: Int) -> [Symbol] { grouped(bare(shape), shape, level) }
+
+pub spec fn bare_links(links: [Link]) -> [Symbol] {
+  links.flat_map(link => linked(bare(link.operand), link))
+}
+
+spec fn grouped(symbols: [Symbol], shape: Shape, level: Int) -> [Symbol] {
+  if tightness(shape) < level { enclosed('(', symbols, ')') } else { symbols }
+}
+
+spec fn linked(operand: [Symbol], link: Link) -> [Symbol] {
+  [Symbol.mark(link.operator)] + grouped(operand, link.operand, level_after(link.operator))
+}
+
+// A minus never comes straight after another sign.
+pub spec fn level_after(operator: u8) -> Int {
+  if level_of(operator) == sum_level { product_level } else { level_of(operator) + 1 }
+}
+
+pub spec fn enclosed(open: u8, inside: [Symbol], close: u8) -> [Symbol] {
+  [Symbol.mark(open)] + inside + [Symbol.mark(close)]
+}
+
+// The operands with an operator between them, as a loop writes them.
+pub spec fn separated(operator: u8, operands: [Shape]) -> [Symbol] {
+  last = operands.last() else return []
+  written = as_operand(last, level_after(operator))
+  if operands.size == 1 { return written }
+  separated(operator, operands[..operands.size - 1]) + [Symbol.mark(operator)] + written
+}
+
+pub proof fn joined_is_separated(operator: u8, operands: [Shape]) {
+  require operands.size > 1
+    or (operands.size == 1 and tightness(operands[0]) >= level_after(operator))
+  require operator == ',' or operator == '*'
+  claim bare(meaning.joined(operator, operands)) == separated(operator, operands)
+
+  separated_by_links(operator, operands)
+}
+
+proof fn separated_by_links(operator: u8, operands: [Shape]) {
+  require operands.size > 0
+  decreases operands.size
+  claim separated(operator, operands)
+    == as_operand(operands[0], level_after(operator))
+      + bare_links(operands[1..].map(operand => Link { operator, operand }))
+
+  if operands.size > 1 {
+    earlier = operands[..operands.size - 1]
+    separated_by_links(operator, earlier)
+    last = Link { operator, operand: operands[operands.size - 1] }
+    links = earlier[1..].map(operand => Link { operator, operand })
+    prove operands[1..].map(operand => Link { operator, operand }) == links + [last]
+    prove bare_links(links + [last]) == bare_links(links) + linked(bare(last.operand), last)
+  }
+}
+
+// Whether what comes next can't continue a formula at this level.
+spec fn stops(rest: [Symbol], level: Int) -> Bool {
+  rest.size == 0 or (rest[0] is :mark(mark) and mark != '(' and level_of(mark) < level)
+}
+
+spec data Next { symbols: List<Symbol> }  // An `every` over a bare List would limit its size.
+
+// The shape reads back from its symbols, whatever comes after them.
+spec fn reads_back(shape: Shape) -> Bool {
+  opaque
+  every next: Next {
+    if stops(next.symbols, tightness(shape)) {
+      parse(bare(shape) + next.symbols, tightness(shape)) == Parsed { shape, rest: next.symbols }
+    }
+  }
+}
+
+spec fn is_sound_operand(shape: Shape) -> Bool {
+  reads_back(shape) and tightness(shape) >= sum_level
+}
+
+proof fn loosen(symbols: [Symbol], found: Parsed, tight: Int, loose: Int) {
+  require list_level <= loose <= tight <= atom_level
+  require parse(symbols, tight) == found and stops(found.rest, loose)
+  decreases tight - loose
+  claim parse(symbols, loose) == found
+
+  if loose < tight { loosen(symbols, found, tight, loose + 1) }
+}
+
+proof fn bare_reads_back(shape: Shape, level: Int, rest: [Symbol]) {
+  require reads_back(shape) and list_level <= level <= tightness(shape) and stops(rest, level)
+  claim parse(bare(shape) + rest, level) == Parsed { shape, rest }
+
+  next = Next { symbols: rest }
+  prove parse(bare(shape) + next.symbols, tightness(shape))
+      == Parsed { shape, rest: next.symbols } by {
+    unfold reads_back(shape) 1
+  }
+
+  loosen(bare(shape) + rest, Parsed { shape, rest }, tightness(shape), level)
+}
+
+proof fn operand_reads_back(shape: Shape, written_at: Int, level: Int, rest: [Symbol]) {
+  require is_sound_operand(shape) and sum_level <= level <= written_at <= atom_level
+  require stops(rest, level)
+  claim parse(as_operand(shape, written_at) + rest, level) == Parsed { shape, rest }
+
+  if tightness(shape) < written_at {
+    symbols = as_operand(shape, written_at) + rest
+    bare_reads_back(shape, sum_level, [Symbol.mark(')')] + rest)
+    prove symbols[1..] == bare(shape) + ([Symbol.mark(')')] + rest)
+    prove meaning.parse_atom(symbols) == Parsed { shape, rest }
+    loosen(symbols, Parsed { shape, rest }, atom_level, level)
+  } else {
+    bare_reads_back(shape, level, rest)
+  }
+}
+
+spec fn are_sound_links(links: [Link], level: Int) -> Bool {
+  every link in links {
+    level_of(link.operator) == level and is_sound_operand(link.operand)
+  }
+}
+
+proof fn links_read_back(links: [Link], level: Int, rest: [Symbol]) {
+  require list_level <= level < atom_level and are_sound_links(links, level) and stops(rest, level)
+  decreases links.size
+  claim parse_links(bare_links(links) + rest, level) == Links { links, rest }
+  claim stops(bare_links(links) + rest, level + 1)
+
+  if links.first() is some(link) {
+    later = bare_links(links[1..]) + rest
+    operand = as_operand(link.operand, level_after(link.operator))
+    links_read_back(links[1..], level, rest)
+    operand_reads_back(link.operand, level_after(link.operator), level + 1, later)
+    prove bare_links(links) == [Symbol.mark(link.operator)] + operand + bare_links(links[1..])
+    prove (bare_links(links) + rest)[1..] == operand + later
+    prove links == [link] + links[1..]
+  }
+}
+
+proof fn chain_reads_back(first: Shape, links: [Link], level: Int) {
+  require list_level <= level < atom_level and links.size > 0
+  require is_sound_operand(first) and are_sound_links(links, level)
+  claim reads_back(:chain(first, links)) and tightness(:chain(first, links)) == level
+
+  shape = Shape.chain(first, links)
+  prove tightness(shape) == level and level != negation_level
+  prove bare(shape) == as_operand(first, level + 1) + bare_links(links)
+  prove every next: Next {
+    if stops(next.symbols, level) {
+      parse(bare(shape) + next.symbols, level) == Parsed { shape, rest: next.symbols }
+    }
+  } by {
+    links_read_back(links, level, next.symbols)
+    operand_reads_back(first, level + 1, level + 1, bare_links(links) + next.symbols)
+    prove bare(shape) + next.symbols
+      == as_operand(first, level + 1) + (bare_links(links) + next.symbols)
+  }
+}
+
+proof fn joined_reads_back(operator: u8, operands: [Shape]) {
+  require level_of(operator) >= list_level and operands.size > 0
+  require every operand in operands { is_sound_operand(operand) }
+  claim reads_back(meaning.joined(operator, operands))
+  claim tightness(meaning.joined(operator, operands)) >= min(level_of(operator), sum_level)
+
+  links = operands[1..].map(operand => Link { operator, operand })
+  if operands.size > 1 { chain_reads_back(operands[0], links, level_of(operator)) }
+}
+
+proof fn word_reads_back(word: [u8]) { claim reads_back(:word(word)) }
+
+proof fn call_reads_back(function: [u8], arguments: Shape) {
+  require reads_back(arguments) and tightness(arguments) >= list_level
+  claim reads_back(:call(function, arguments))
+
+  shape = Shape.call(function, arguments)
+  prove every next: Next {
+    parse(bare(shape) + next.symbols, atom_level) == Parsed { shape, rest: next.symbols }
+  } by {
+    bare_reads_back(arguments, list_level, [Symbol.mark(')')] + next.symbols)
+    prove (bare(shape) + next.symbols)[2..] == bare(arguments) + ([Symbol.mark(')')] + next.symbols)
+  }
+}
+
+proof fn row_reads_back(cells: Shape) {
+  require reads_back(cells) and tightness(cells) >= list_level
+  claim reads_back(:row(cells))
+
+  shape = Shape.row(cells)
+  prove every next: Next {
+    parse(bare(shape) + next.symbols, atom_level) == Parsed { shape, rest: next.symbols }
+  } by {
+    bare_reads_back(cells, list_level, [Symbol.mark(']')] + next.symbols)
+    prove (bare(shape) + next.symbols)[1..] == bare(cells) + ([Symbol.mark(']')] + next.symbols)
+  }
+}
+
+proof fn negation_reads_back(value: Shape) {
+  require is_sound_operand(value)
+  claim reads_back(:negation(value))
+
+  shape = Shape.negation(value)
+  prove every next: Next {
+    if stops(next.symbols, negation_level) {
+      parse(bare(shape) + next.symbols, negation_level) == Parsed { shape, rest: next.symbols }
+    }
+  } by {
+    operand_reads_back(value, product_level, product_level, next.symbols)
+    prove (bare(shape) + next.symbols)[1..] == as_operand(value, product_level) + next.symbols
+  }
+}
+
+pub proof fn tree_reads_back(tree: Expr) {
+  claim is_sound_operand(shape_of(tree))
+
+  match tree {
+    :number(digits) => word_reads_back(digits.bytes)
+    :name(name) => word_reads_back(name.bytes)
+    :call(function, arguments) => {
+      prove every argument in arguments { is_sound_operand(shape_of(argument)) } by {
+        tree_reads_back(argument)
+      }
+
+      joined_reads_back(',', arguments.map(argument => shape_of(argument)))
+      call_reads_back(
+        function.bytes,
+        meaning.joined(',', arguments.map(argument => shape_of(argument))),
+      )
+    }
+    :matrix(rows) => {
+      prove every row in rows { is_sound_operand(meaning.shape_of_row(row)) } by {
+        prove every cell in row { is_sound_operand(shape_of(cell)) } by { tree_reads_back(cell) }
+        joined_reads_back(',', row.map(cell => shape_of(cell)))
+        row_reads_back(meaning.joined(',', row.map(cell => shape_of(cell))))
+      }
+
+      joined_reads_back(',', rows.map(row => meaning.shape_of_row(row)))
+      call_reads_back(
+        "matrix".bytes,
+        meaning.joined(',', rows.map(row => meaning.shape_of_row(row))),
+      )
+    }
+    :power(base, exponent) => {
+      tree_reads_back(base)
+      tree_reads_back(exponent)
+      joined_reads_back('^', [shape_of(base), shape_of(exponent)])
+    }
+    :quotient(above, below) => {
+      tree_reads_back(above)
+      tree_reads_back(below)
+      joined_reads_back('/', [shape_of(above), shape_of(below)])
+    }
+    :product(factors) => {
+      prove every factor in factors { is_sound_operand(shape_of(factor)) } by {
+        tree_reads_back(factor)
+      }
+
+      joined_reads_back('*', factors.map(factor => shape_of(factor)))
+    }
+    :negation(value) => {
+      tree_reads_back(value)
+      negation_reads_back(shape_of(value))
+    }
+    :sum(first, rest) => {
+      tree_reads_back(first)
+      prove every term in rest { is_sound_operand(shape_of(term.value)) } by {
+        tree_reads_back(term.value)
+      }
+
+      chain_reads_back(shape_of(first), rest.map(term => meaning.link_of(term)), sum_level)
+    }
+  }
+}
+
+pub proof fn whole_reads_back(tree: Expr) {
+  claim parse(bare(shape_of(tree)), sum_level) == Parsed { shape: shape_of(tree), rest: [] }
+
+  tree_reads_back(tree)
+  bare_reads_back(shape_of(tree), sum_level, [])
+}
