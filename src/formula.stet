@@ -4,7 +4,15 @@ import ./meaning { link_of, shape_of, shape_of_row }
 import ./spelling
 import ./tokens { Token, symbols }
 
-pub fn write(tree: Expr) -> Text { tokens.join(spell(tree)) }
+pub fn write(tree: Expr) -> Text {
+  // By the usual rules of precedence, the formula has just the tree's grouping, and each of its
+  // integers and names is whole and in its place.
+  claim meaning.of_text(result) == shape_of(tree)
+
+  proof spelling.whole_reads_back(tree)
+  proof spelling.words_are_apart(shape_of(tree))
+  tokens.join(spell(tree))
+}
 
 // How tightly an expression holds together, loosest first.
 type Binding = sum | negation | product | power | atom

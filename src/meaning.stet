@@ -155,3 +155,14 @@ pub spec fn closed_by(mark: u8, parsed: Parsed?) -> Parsed? {
 pub spec fn starts_with(symbols: [Symbol], mark: u8) -> Bool {
   symbols.first() == Symbol.mark(mark)
 }
+
+// These pin the standard itself to what a person expects.
+pub proof fn reads_as_usual() {
+  spec a = Shape.word("a".bytes)
+  spec square = joined('^', [a, :word("12".bytes)])
+  claim of_text("-a^12".bytes) == Shape.negation(square)
+  claim of_text("(-a)^a".bytes) == joined('^', [:negation(a), a])
+  claim of_text("a + a*a".bytes) == joined('+', [a, joined('*', [a, a])])
+  claim of_text("(a + a)/a".bytes) == joined('/', [joined('+', [a, a]), a])
+  claim of_text("1 2".bytes) is none
+}

@@ -1,6 +1,7 @@
 // Takes one problem through the console: asks it, reads the picture, and types the formula back.
 import ./algebra { Algebra, Loss }
 import ./formula
+import ./meaning
 import ./picture { Display, Picture }
 import ./reader
 import ./window { Columns }
@@ -42,9 +43,11 @@ pub fn solve(statement: Str, again: Str = "%") -> Answer {
     }
   }
 
-  // A formula is only given for a picture in which the reader found just that one.
+  // A formula is only given for a picture in which the reader found just that one. It means
+  // that reading, with the same grouping and the same digits.
   claim if succeeds and result.verdict is :verified(text) | :unverified(text, _) {
-    reader.read_picture(result.picture) is :clear(tree) and text == formula.write(tree)
+    reader.read_picture(result.picture) is :clear(tree)
+      and meaning.of_text(text) == meaning.shape_of(tree)
   }
 
   // Nor is one given unless the picture was drawn in the final window, and left its last four
@@ -70,8 +73,8 @@ pub fn solve(statement: Str, again: Str = "%") -> Answer {
           match reader.read_picture(drawn.picture) {
             :clear(_) => result.verdict is :verified(_) | :unverified(_, _)
             :ambiguous(one, other) => result.verdict is :ambiguous(first, second)
-              and first == formula.write(one)
-              and second == formula.write(other)
+              and meaning.of_text(first) == meaning.shape_of(one)
+              and meaning.of_text(second) == meaning.shape_of(other)
             :unreadable => result.verdict == :unreadable
           }
         }

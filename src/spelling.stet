@@ -306,3 +306,63 @@ pub proof fn whole_reads_back(tree: Expr) {
   tree_reads_back(tree)
   bare_reads_back(shape_of(tree), sum_level, [])
 }
+
+// Two words in a row would run together in the text.
+pub spec fn has_words_apart(symbols: [Symbol]) -> Bool {
+  every i in 1..symbols.size { symbols[i - 1] is :mark(_) or symbols[i] is :mark(_) }
+}
+
+pub proof fn words_are_apart(shape: Shape) {
+  claim has_words_apart(bare(shape))
+
+  match shape {
+    :word(_) => {}
+    :call(_, inside) | :row(inside) | :negation(inside) => words_are_apart(inside)
+    :chain(first, rest) => {
+      words_are_apart(first)
+      prove every link in rest { has_words_apart(bare(link.operand)) } by {
+        words_are_apart(link.operand)
+      }
+
+      links_keep_words_apart(rest)
+    }
+  }
+}
+
+proof fn links_keep_words_apart(links: [Link]) {
+  require every link in links { has_words_apart(bare(link.operand)) }
+  decreases links.size
+  claim has_words_apart(bare_links(links))
+  claim bare_links(links).first() is none | some(:mark(_))
+
+  if links.first() is some(link) {
+    links_keep_words_apart(links[1..])
+    prove bare_links(links) == linked(bare(link.operand), link) + bare_links(links[1..])
+  }
+}
+
+pub spec fn ends_in_word(text: [u8]) -> Bool {
+  text.last() is some(last) and meaning.is_in_word(last)
+}
+
+pub proof fn add_word(text: [u8], word: [u8]) {
+  require not ends_in_word(text) and word.size > 0
+  require every byte in word { meaning.is_in_word(byte) }
+  decreases word.size
+  claim meaning.symbols_in(text + word) == meaning.symbols_in(text) + [Symbol.word(word)]
+
+  start = word[..word.size - 1]
+  prove (text + word)[..text.size + word.size - 1] == text + start
+  prove word == start + [word[word.size - 1]]
+  if word.size > 1 { add_word(text, start) }
+}
+
+// A mark may have a blank after it, or on both sides.
+pub proof fn add_mark(text: [u8], mark: u8) {
+  require mark != ' ' and not meaning.is_in_word(mark)
+
+  spec symbols = meaning.symbols_in(text) + [Symbol.mark(mark)]
+  claim meaning.symbols_in(text + [mark]) == symbols
+  claim meaning.symbols_in(text + [mark, ' ']) == symbols
+  claim meaning.symbols_in(text + [' ', mark, ' ']) == symbols
+}

@@ -2,6 +2,7 @@
 import scan
 import ./expr { Digits, Name }
 import ./meaning { Symbol }
+import ./spelling
 
 pub type Token = number(Digits) | name(Name) | mark(Mark)
 
@@ -46,8 +47,17 @@ pub spec fn character(mark: Mark) -> u8 {
 pub fn Token.ends_operand(self) -> Bool { self is :number(_) | :name(_) | :mark(:close) }
 
 pub fn join(tokens: [Token]) -> Text {
+  proved require spelling.has_words_apart(symbols(tokens))
+  claim meaning.symbols_in(result) == symbols(tokens)
+
   var text = "", follows_operand = false
-  for token in tokens {
+  for index, token in tokens {
+    invariant meaning.symbols_in(text) == symbols(tokens[..index])
+    invariant if spelling.ends_in_word(text) { index > 0 and symbol(tokens[index - 1]) is :word(_) }
+
+    proof if symbol(token) is :word(word) { spelling.add_word(text, word) }
+    proof if symbol(token) is :mark(mark) { spelling.add_mark(text, mark) }
+
     match token {
       :number(digits) => text.add(digits)
       :name(name) => text.add(name)
