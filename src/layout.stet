@@ -62,6 +62,9 @@ fn Walk.symbol(edit self, mark: Mark) {
 fn Walk.word(edit self) {
   span = @run_of(expr.name_chars)
   if not @is_flat(span) { fail BadSyntax {} }
+
+  // A word that goes on outside the region, as over the end of a bar, mustn't be cut in two.
+  if @has_name_char(span.left - 1) or @has_name_char(span.right) { fail BadSyntax {} }
   text = @picture.rows[@baseline].slice(span.left, span.right) else fail BadSyntax {}
   token = tokens.of_word(text) else fail BadSyntax {}
 
@@ -145,6 +148,10 @@ fn Walk.run_of(self, characters: AsciiSet) -> Region {
   var end = @column
   while end < @region.right and characters.has(@picture.at(@baseline, end)) { end += 1 }
   @region.columns(@column, end)
+}
+
+fn Walk.has_name_char(self, column: Int) -> Bool {
+  expr.name_chars.has(@picture.at(@baseline, column))
 }
 
 fn Walk.is_flat(self, span: Region) -> Bool {

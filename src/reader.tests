@@ -91,6 +91,10 @@ test "a long integer keeps every digit" {
   expect formula_in("{digits}|{"-".repeat(7000)}|7") == "{digits}/7"
 }
 
+test "an integer that overhangs its bar isn't cut into a numerator and an exponent" {
+  expect formula_in(each("12|-|3", "123|--|45", "xy|-|3")) == "unreadable"
+}
+
 test "a tall tower that ends in nonsense is given up quickly" {
   expect formula_in("a|-|".repeat(60) + "?") == "unreadable"
 }
