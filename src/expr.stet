@@ -27,3 +27,27 @@ pub type Terms = List<Term> where it.size > 0
 pub type Exprs = List<Expr> where it.size > 0
 pub type Factors = List<Expr> where it.size > 1
 pub type Rows = List<Exprs> where it.size > 0 and it.all(row => row.size == it[0].size)
+
+// The integers in a tree, from left to right.
+pub spec fn integers(tree: Expr) -> [Digits] {
+  match tree {
+    :number(digits) => [digits]
+    :name(_) => []
+    :call(_, arguments) => integers_in_all(arguments)
+    :product(factors) => integers_in_all(factors)
+    :matrix(rows) => integers_in_rows(rows)
+    :power(left, right) | :quotient(left, right) => integers(left) + integers(right)
+    :negation(value) => integers(value)
+    :sum(first, rest) => integers(first) + integers_in_terms(rest)
+  }
+}
+
+pub spec fn integers_in_all(trees: [Expr]) -> [Digits] { trees.flat_map(tree => integers(tree)) }
+
+pub spec fn integers_in_rows(rows: [Exprs]) -> [Digits] {
+  rows.flat_map(row => integers_in_all(row))
+}
+
+pub spec fn integers_in_terms(terms: [Term]) -> [Digits] {
+  terms.flat_map(term => integers(term.value))
+}

@@ -1,7 +1,7 @@
 // Parses tokens into a tree, with the usual precedence. The tokens come from a typed line, or from
 // the baseline of a picture.
-import ./expr { Expr, Exprs, Rows, Term }
-import ./tokens { BadSyntax, Mark, Token }
+import ./expr { Expr, Exprs, Rows, Term, integers }
+import ./tokens { BadSyntax, Mark, Token, integers_in }
 
 // Deeper nesting fails with TooDeep, before it can overflow the stack.
 pub const max_nesting = 1000
@@ -9,6 +9,9 @@ pub const max_nesting = 1000
 pub fn parse_text(text: Str) -> Expr { parse(tokens.split(text)) }
 
 pub fn parse(all: [Token]) -> Expr {
+  // The tree has each of the integers, whole and in order, and no others.
+  claim if succeeds { integers(result) == integers_in(all) }
+
   var parser = Parser { rest: all }
   tree = parser.sum()
   if not parser.rest.is_empty() { fail BadSyntax {} }
@@ -17,7 +20,14 @@ pub fn parse(all: [Token]) -> Expr {
 
 type Parser { rest: [Token] }
 
+// Whether these are the integers that the parser passed on its way from `before` to `now`.
+spec fn passed(found: [expr.Digits], before: Parser, now: Parser) -> Bool {
+  integers_in(before.rest) == found + integers_in(now.rest)
+}
+
 fn Parser.eat(edit self, mark: Mark) -> Bool {
+  claim passed([], old self, self)
+
   if @rest.is_empty() or @rest[0] != :mark(mark) { return false }
   @rest = @rest[1..]
   true
@@ -28,9 +38,13 @@ fn Parser.need(edit self, mark: Mark) {
 }
 
 fn Parser.sum(edit self) -> Expr {
+  claim if succeeds { passed(integers(result), old self, self) }
+
   first = @term()
   var rest = List<Term>()
   loop {
+    invariant passed(integers(first) + expr.integers_in_terms(rest), old self, self)
+
     is_subtracted = @eat(:minus)
     if not is_subtracted and not @eat(:plus) { break }
     rest.push(Term { is_subtracted, value: @term() })
@@ -41,12 +55,18 @@ fn Parser.sum(edit self) -> Expr {
 
 // A leading minus covers the whole product, as it does in a picture.
 fn Parser.term(edit self) -> Expr {
+  claim if succeeds { passed(integers(result), old self, self) }
+
   if @eat(:minus) { :negation(@product()) } else { @product() }
 }
 
 fn Parser.product(edit self) -> Expr {
+  claim if succeeds { passed(integers(result), old self, self) }
+
   var factors: List<Expr> = [@factor()]
   loop {
+    invariant passed(expr.integers_in_all(factors), old self, self)
+
     if @eat(:times) {
       factors.push(@factor())
     } else if @eat(:over) {
@@ -62,6 +82,7 @@ fn product_of(take factors: List<Expr>) -> Expr {
 }
 
 fn Parser.factor(edit self) -> Expr {
+  claim if succeeds { passed(integers(result), old self, self) }
   max_depth max_nesting
 
   if @eat(:minus) { return :negation(@factor()) }
@@ -70,6 +91,8 @@ fn Parser.factor(edit self) -> Expr {
 }
 
 fn Parser.atom(edit self) -> Expr {
+  claim if succeeds { passed(integers(result), old self, self) }
+
   [token, ..] = @rest else fail BadSyntax {}
   @rest = @rest[1..]
   inside: Expr = match token {
@@ -91,14 +114,25 @@ fn Parser.atom(edit self) -> Expr {
 }
 
 fn Parser.series(edit self) -> Exprs {
+  claim if succeeds { passed(expr.integers_in_all(result), old self, self) }
+
   var items: List<Expr> = [@sum()]
-  while @eat(:comma) { items.push(@sum()) }
+  while @eat(:comma) {
+    invariant passed(expr.integers_in_all(items), old self, self)
+
+    items.push(@sum())
+  }
+
   items
 }
 
 fn Parser.rows(edit self) -> Rows {
+  claim if succeeds { passed(expr.integers_in_rows(result), old self, self) }
+
   var rows = List<Exprs>()
   loop {
+    invariant passed(expr.integers_in_rows(rows), old self, self)
+
     @need(:open_row)
     rows.push(@series())
     @need(:close_row)

@@ -19,6 +19,10 @@ pub table Mark | text: Str {
   close_row    | "]"
 }
 
+pub spec fn integers_in(tokens: [Token]) -> [Digits] {
+  tokens.flat_map(token => if token is :number(digits) { [digits] } else { [] })
+}
+
 pub spec fn symbols(tokens: [Token]) -> [Symbol] { tokens.map(token => symbol(token)) }
 
 pub spec fn symbol(token: Token) -> Symbol {
