@@ -11,6 +11,24 @@ import ./tokens { BadSyntax, Mark, Token }
 // A part is a formula in its own right, such as a numerator, that has yet to be read.
 pub type Piece = token(Token) | part(Region)
 
+// Each integer that begins in the region is one of the pieces, or begins in one of the parts.
+pub spec fn covers(pieces: [Piece], picture: Picture, region: Region) -> Bool {
+  every row in region.top..region.bottom {
+    every column in region.left..region.right {
+      if picture.integer_at(row, column) is some(digits) {
+        pieces.has(:token(:number(digits)))
+          or any piece in pieces { piece is :part(area) and area.has(row, column) }
+      }
+    }
+  }
+}
+
+pub spec fn has_only_drawn_integers(pieces: [Piece], picture: Picture) -> Bool {
+  every piece in pieces {
+    if piece is :token(:number(digits)) { picture.has_integer(digits) }
+  }
+}
+
 pub fn possible_baselines(picture: Picture, region: Region) -> List<Int> {
   var rows = List<Int>()
   for row in region.top..region.bottom {
@@ -22,6 +40,10 @@ pub fn possible_baselines(picture: Picture, region: Region) -> List<Int> {
 
 // Fails unless each character in the region belongs to one of the pieces.
 pub fn flatten(picture: Picture, region: Region, baseline: Int) -> List<Piece> {
+  claim if succeeds {
+    covers(result, picture, region) and has_only_drawn_integers(result, picture)
+  }
+
   var walk = Walk { picture, region, baseline, column: region.left }
   while walk.column < region.right { walk.step() }
   walk.pieces
@@ -34,6 +56,8 @@ type Walk {
   column: Int,
   pieces: List<Piece> = [],
 }
+  claim covers(@pieces, @picture, Region { ..@region, right: @column })
+  claim has_only_drawn_integers(@pieces, @picture)
 
 fn Walk.step(edit self) {
   match @picture.at(@baseline, @column) {
@@ -54,6 +78,8 @@ fn Walk.step(edit self) {
 }
 
 fn Walk.symbol(edit self, mark: Mark) {
+  proved require @picture.ink(@baseline, @column) is not '0'..='9'
+
   if not @is_flat(@region.column(@column)) { fail BadSyntax {} }
   @add(mark)
   @column += 1
@@ -100,16 +126,24 @@ fn Walk.minus_or_fraction(edit self) {
 }
 
 fn Walk.matrix(edit self) {
+  proved require @picture.ink(@baseline, @column) == '['
+
   rest = @region.columns(@column, @region.right)
   matrix = grid.find(@picture, rest, @baseline) else fail BadSyntax {}
 
   @begin_operand()
   @pieces.push(:token(:name("matrix")))
   @add(:open)
-  for row, cells in grid.cells(@picture, matrix) {
+  rows = grid.cells(@picture, matrix)
+  for row, cells in rows {
+    invariant every done in rows[..row] { has_parts(@pieces, done) }
+
     if row > 0 { @add(:comma) }
     @add(:open_row)
     for column, cell in cells {
+      invariant every done in rows[..row] { has_parts(@pieces, done) }
+      invariant has_parts(@pieces, cells[..column])
+
       if column > 0 { @add(:comma) }
       @pieces.push(:part(cell))
     }
@@ -122,6 +156,10 @@ fn Walk.matrix(edit self) {
 
   // A dash that touches the bracket begins an exponent, so this row isn't the baseline.
   if @run_of("-").right > @column { fail BadSyntax {} }
+}
+
+spec fn has_parts(pieces: [Piece], areas: [Region]) -> Bool {
+  every area in areas { pieces.has(:part(area)) }
 }
 
 // Operands that stand side by side are multiplied. If they touch, it's some other notation.
@@ -145,6 +183,8 @@ fn Walk.follows_gap(self) -> Bool { @region.column(@column - 1).is_blank(@pictur
 
 // Returns the columns from here on in which the baseline has one of these characters.
 fn Walk.run_of(self, characters: AsciiSet) -> Region {
+  claim every column in @column..result.right { characters.has(@picture.ink(@baseline, column)) }
+
   var end = @column
   while end < @region.right and characters.has(@picture.at(@baseline, end)) { end += 1 }
   @region.columns(@column, end)

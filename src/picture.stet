@@ -1,5 +1,6 @@
 // An answer as the console drew it, without the blank margins around it. So two pictures are equal
 // if they differ only in where they were on the screen.
+import ./expr { Digits }
 
 pub type Picture { pub readonly rows: List<Text> }
 
@@ -28,7 +29,33 @@ pub fn Picture.width(self) -> Int { @rows.map(row => row.size).max() else 0 }
 pub fn Picture.text(self) -> Text { @rows.join("\n") }
 
 // A row is blank beyond its end.
-pub fn Picture.at(self, row: Int, column: Int) -> u8 { @rows[row].get(column) else ' ' }
+pub fn Picture.at(self, row: Int, column: Int) -> u8 {
+  claim result == @ink(row, column)
+
+  @rows[row].get(column) else ' '
+}
+
+pub spec fn Picture.ink(self, row: Int, column: Int) -> u8 {
+  if 0 <= row < @rows.size and 0 <= column < @rows[row].size { @rows[row][column] } else { ' ' }
+}
+
+// The integer that begins here: a run of digits, with no letter or digit on either side of it.
+pub spec fn Picture.integer_at(self, row: Int, column: Int) -> Digits? {
+  claim if result is not none { @ink(row, column) is '0'..='9' }
+
+  if @ink(row, column) is not '0'..='9' or expr.name_chars.has(@ink(row, column - 1)) {
+    return none
+  }
+
+  line = @rows[row]
+  Digits.of(line[column..line.skip(column, expr.name_chars)])
+}
+
+pub spec fn Picture.has_integer(self, digits: Digits) -> Bool {
+  any row in 0..@rows.size {
+    any column in 0..@rows[row].size { @integer_at(row, column) == digits }
+  }
+}
 
 // Returns what a window would leave of the picture, if it had room for only this many columns.
 pub fn Picture.clipped(self, width: Int) -> Picture {

@@ -14,7 +14,24 @@ pub fn Region.column(self, column: Int) -> Region { @columns(column, column + 1)
 pub fn Region.above(self, row: Int) -> Region { @rows(@top, row) }
 pub fn Region.below(self, row: Int) -> Region { @rows(row + 1, @bottom) }
 
+pub spec fn Region.has(self, row: Int, column: Int) -> Bool {
+  @top <= row < @bottom and @left <= column < @right
+}
+
+// Whether all of the ink in this region is in the other one too.
+pub spec fn Region.has_ink_only_in(self, other: Region, picture: Picture) -> Bool {
+  every row in @top..@bottom {
+    every column in @left..@right { picture.ink(row, column) == ' ' or other.has(row, column) }
+  }
+}
+
 pub fn Region.is_blank(self, picture: Picture) -> Bool {
+  claim if result {
+    every row in @top..@bottom {
+      every column in @left..@right { picture.ink(row, column) == ' ' }
+    }
+  }
+
   for row in @top..@bottom {
     for column in @left..@right {
       if picture.at(row, column) != ' ' { return false }
@@ -26,6 +43,8 @@ pub fn Region.is_blank(self, picture: Picture) -> Bool {
 
 // Returns the smallest region with the same ink, or none if there's no ink.
 pub fn Region.trimmed(self, picture: Picture) -> Region? {
+  claim if result is some(inked) { @has_ink_only_in(inked, picture) } else { @is_blank(picture) }
+
   if @is_blank(picture) { return none }
 
   var inked = self
