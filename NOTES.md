@@ -18,6 +18,9 @@
 - Two pictures are the same if they differ only in their margins and labels.
 - Parentheses that change no grouping, as in `(a b) + c`, are dropped. Those in `(a + b) + c` are kept.
 - Of two stacked bars, the longer is the main one. Equal bars are ambiguous unless a sign or an operand beside them shows the baseline. A label or another cell of a matrix doesn't count.
+- A minus that touches a bar is taken for part of the bar. Typing the formula back then shows a mismatch.
+- A matrix of even height has two middle rows. So `]-1` on the upper one is ambiguous, between a subtraction and an exponent. `]- 1` is an exponent, and `] - 1` a subtraction.
+- A word or an integer that goes past the end of its bar makes the picture unreadable.
 - `f(x)` is a call, and `f (x)` is a product.
 - The window starts at 80 columns, grows fourfold at a time, and never shrinks. It grows when a line, with its label and indent, has ink in the last four columns. Since a wrap may leave no mark, it also grows for a picture of several rows that fills about half of it.
 - The answer in the wider window has to have the same letters and digits as before, or be the earlier picture with what the edge had clipped off.

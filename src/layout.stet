@@ -154,8 +154,10 @@ fn Walk.matrix(edit self) {
   @add(:close)
   @column = matrix.right
 
-  // A dash that touches the bracket begins an exponent, so this row isn't the baseline.
-  if @run_of("-").right > @column { fail BadSyntax {} }
+  // No console spaces a subtraction as `]- x`. That's an exponent, so this row isn't the baseline.
+  if @run_of("-").right > @column and @picture.at(@baseline, @column + 1) == ' ' {
+    fail BadSyntax {}
+  }
 }
 
 spec fn has_parts(pieces: [Piece], areas: [Region]) -> Bool {

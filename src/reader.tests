@@ -1,6 +1,7 @@
 import ./expr { Term }
 import ./samples
 import ./stand_in/drawing
+import ./styles { Style }
 
 // Reads a picture whose rows are separated by `|`.
 fn formula_in(rows: Str) -> Text {
@@ -51,6 +52,13 @@ test "a matrix is cut at its blank lines and wide gaps" {
   expect formula_in("[ [ a  b ]  c ]") == "matrix([matrix([a, b]), c])"
   expect formula_in("[  2 ]|[ x  ]- 1|[    ]|[ y  ]") == "matrix([x^2], [y])^(-1)"
   expect formula_in("[ a ]|[ - ]|[ b ]|[ - ]|[ c ]") == "matrix([a/(b/c)]) or matrix([(a/b)/c])"
+}
+
+test "a minus against a matrix is subtracted, unless it could as well be an exponent" {
+  expect formula_in("[a]-1") == "matrix([a]) - 1"
+  expect formula_in("[a]|[ ]-1|[b]") == "matrix([a], [b]) - 1"
+  expect formula_in("[a]-1|[ ]|[b]") == "matrix([a], [b])^(-1)"
+  expect formula_in("[ 2]-1|[a ]") == "matrix([a^2]) - 1 or matrix([a^2])^(-1)"
 }
 
 test "a matrix with a missing cell or a broken bracket isn't read" {
@@ -185,6 +193,40 @@ test "every small tree is read back, and is flagged if another is drawn the same
 
 test "a tree of any shape is read back or flagged" (steps: samples.Steps) {
   expect_read_or_flagged(samples.tree_of(steps))
+}
+
+fn expect_read_in(style: Style, tree: Expr) {
+  picture = style.picture(tree)
+  reading = read_picture(picture)
+  if reading is :ambiguous(one, other) {
+    expect one != other
+
+    // A minus against a matrix's bracket may be a subtraction or begin an exponent.
+    if picture.text().count("]-") == picture.text().count("]- ") {
+      expect style.overhang == 0 and not style.nests_bars and has_equal_bars(picture)
+      expect [one, other].all(offered => ungrouped(offered) == ungrouped(tree))
+    }
+  } else {
+    expect reading == :clear(tree)
+  }
+}
+
+test "a tree is read back in any console's style" (steps: samples.Steps, style: Style) {
+  expect_read_in(style, samples.tree_of(steps))
+}
+
+test "every small tree is read back with long bars, stars and tight signs" {
+  set_time_limit(120s)
+  style = Style {
+    overhang: each(0, 1),
+    times: each(:blank, :star),
+    signs: each(styles.Signs.all),
+    has_tight_minus: true,
+  }
+
+  for trees in small_trees(3) {
+    for tree in trees { expect_read_in(style, tree) }
+  }
 }
 
 fn letters_and_digits(text: Str) -> List<u8> {

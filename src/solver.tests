@@ -55,6 +55,11 @@ test "an ambiguous picture is flagged once it has been drawn whole" {
   expect typed() == ["{name}/b/c", "%"]
 }
 
+test "a minus that's lost in a bar doesn't get a formula verified" {
+  Algebra.enter.answer_next(:drew(Display.of(" a\n--\n b")))
+  expect solve("-a/b").verdict == :unverified("a/b", Picture.of("a\n-\nb"))
+}
+
 test "a formula that the console rejects isn't verified" {
   Algebra.enter.answer_next(:drew(Display.of("x")))
   Algebra.enter.answer_next(:complained(Picture.of("x")))
