@@ -21,6 +21,9 @@ pub fn Screen.write(edit self, bytes: [u8]) {
   }
 }
 
+// An escape sequence that has begun is kept, or its end would be taken for text.
+pub fn Screen.clear(edit self) { self = Screen { escape: @escape } }
+
 // Returns the lines above the cursor's.
 pub fn Screen.finished_lines(self) -> Text { @finished.utf8_lossy() }
 

@@ -15,6 +15,7 @@ pub type Session {
   timeout: Duration,
   screen: Screen = Screen(),
   width: Columns = window.first_columns,
+  prompt_at_resize: Text? = none,  // A line editor may draw this again, before its next answer.
 }
 
 pub data NotStarted { reason: Text }
@@ -80,22 +81,43 @@ pub Session is Algebra {
   fn resize(edit self, columns: Columns) {
     :done = Exec.resize(@terminal, rows, columns) else fail Loss.broken
     @width = columns
+    @prompt_at_resize = @screen.cursor_line().utf8_lossy()
   }
 }
 
 fn Session.exchange(edit self, statement: Str) -> Text {
   @check_still_at_prompt()
   @restore_modes()
-  @screen = Screen()
+  @screen.clear()
 
   // A console that echoes a long line would block, unless it's read while the line is typed.
   terminal = @terminal
   line = "{statement}{@dialect.terminator}\n"
-  _ = tasks.all(() => @read_to_prompt(), () => type_line(terminal, line))
+  _ = tasks.all(() => @read_answer(statement), () => type_line(terminal, line))
 
-  output = @screen.finished_lines()
+  output = @output()
+  @prompt_at_resize = none
   if @dialect.has_prompt(output) { fail Loss.out_of_step }
   output
+}
+
+// What's asked for after a resize has been drawn before, so it can't be blank. If the same prompt
+// comes back with nothing above it, it was only redrawn.
+fn Session.read_answer(edit self, statement: Str) {
+  @read_to_prompt()
+  while @prompt_at_resize is some(prompt)
+      and @screen.cursor_line() == prompt.bytes
+      and @dialect.display_in(@output(), statement).picture.height() == 0 {
+    @read_more()
+    @read_to_prompt()
+  }
+}
+
+// Returns the finished lines, without a redrawn prompt at their start.
+fn Session.output(self) -> Text {
+  lines = @screen.finished_lines()
+  prompt = @prompt_at_resize else return lines
+  lines.trim_start_chars("\n").strip_prefix(prompt) else lines
 }
 
 fn type_line(terminal: net.ConnId, line: Str) {
@@ -108,15 +130,16 @@ fn type_line(terminal: net.ConnId, line: Str) {
 }
 
 fn Session.read_to_prompt(edit self) {
+  while not @dialect.is_prompt(@screen.cursor_line()) { @read_more() }
+}
+
+fn Session.read_more(edit self) {
   var chunk = List<u8>()
-  while not @dialect.is_prompt(@screen.cursor_line()) {
-    chunk.clear()
-    match Net.read(@terminal, edit chunk, read_bytes) {
-      :ok(_) => @screen.write(chunk)
-      :closed => fail Loss.ended
-      :timed_out | :canceled => fail Loss.no_prompt
-      :malformed => fail Loss.broken
-    }
+  match Net.read(@terminal, edit chunk, read_bytes) {
+    :ok(_) => @screen.write(chunk)
+    :closed => fail Loss.ended
+    :timed_out | :canceled => fail Loss.no_prompt
+    :malformed => fail Loss.broken
   }
 }
 

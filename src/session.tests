@@ -1,5 +1,6 @@
 import exec { FakeExec, FakeStreams, Script, ScriptStep, Scripts }
 import ./picture { Display, Picture }
+import ./timing
 
 with Exec, Scripts = FakeExec.new(), Net = FakeStreams.new()
 
@@ -54,5 +55,92 @@ test "a second answer isn't taken for the next statement's" {
     _ = Algebra.enter("a$ b")
     _ = tasks.sleep(2s)
     expect Algebra.enter("c") == :lost(:out_of_step)
+  }
+}
+
+type Kind = number | power | error | nothing
+
+// How a console answers one statement, and how long it's left idle afterward.
+data Turn { kind: Kind, echoes: Bool, has_color: Bool, pieces: timing.Pieces, is_left_idle: Bool }
+type Turns = List<Turn> where 1 <= it.size <= 6
+
+// No two turns draw the same picture, unless they draw none.
+fn Turn.drawing(self, number: Int) -> Text {
+  match @kind {
+    :number => "{number}00\n"
+    :power => " {number}\nx\n"
+    :error => "***** error {number}\n"
+    :nothing => ""
+  }
+}
+
+fn Turn.output(self, number: Int) -> Text {
+  echo = if @echoes { "p{number};\n" } else { "" }
+  prompt = if @has_color { "\u{1b}[1m{number + 1}: \u{1b}[0m" } else { "{number + 1}: " }
+  (echo + @drawing(number) + prompt).replace("\n", "\r\n")
+}
+
+fn Turn.reply(self, number: Int) -> Algebra.enter {
+  display = Display.of(@drawing(number))
+  if @kind is :error { :complained(display.picture) } else { :drew(display) }
+}
+
+test "each statement gets its own answer, however the output is split and delayed" (turns: Turns) {
+  var steps = List<ScriptStep>()
+  for index, turn in turns {
+    steps.append(timing.in_pieces(turn.output(index + 1), turn.pieces) + [:read_until(";\n")])
+  }
+
+  with Algebra = console(steps) {
+    for index, turn in turns {
+      expect Algebra.enter("p{index + 1}") == turn.reply(index + 1)
+      if turn.is_left_idle { _ = tasks.sleep(1500ms) }
+    }
+  }
+}
+
+test "the end of a colored prompt isn't the start of the next answer" {
+  output = "a\r\n\u{1b}[1m2: \u{1b}[0m"
+  later: List<ScriptStep> = [:read_until(";\n"), :stdout("b\r\n3: "), :read_to_end]
+  with Algebra = console(timing.cut_at(output, each(1..output.size)) + later) {
+    expect Algebra.enter("a") == :drew(Display.of("a"))
+    expect Algebra.enter("b") == :drew(Display.of("b"))
+  }
+}
+
+test "a second answer stops the run if it comes before the next statement" (
+  first: Turn,
+  second: Turn,
+) {
+  extra = Turn { ..second, echoes: false, has_color: false }.output(2)
+  steps = timing.in_pieces(first.output(1), first.pieces) + timing.in_pieces(extra, second.pieces)
+  with Algebra = console(steps + [:read_to_end]) {
+    reply = Algebra.enter("p1")
+    if reply is :lost(loss) {
+      // Two prompts on one line aren't a prompt.
+      expect loss == if second.kind is :nothing { :no_prompt } else { :out_of_step }
+    } else {
+      expect reply == first.reply(1)
+      _ = tasks.sleep(10s)
+      expect Algebra.enter("p2") == :lost(:out_of_step)
+    }
+  }
+
+  expect Exec.stdin_of(0) == "p1;\n"
+}
+
+test "a prompt that's redrawn for a wider window isn't the end of the answer" (
+  turn: Turn,
+  has_numbers: Bool,
+) {
+  redraw = each("\r", "\r   \r", "\r\u{1b}[K", "\r\n", "") + "2: "
+  if turn.kind is :nothing { return }
+  output = if has_numbers { turn.output(2) } else { turn.output(2).replace("3: ", "2: ") }
+  opening: List<ScriptStep> = [:stdout("a\r\n2: "), :read_until(";\n")]
+  with Algebra =
+      console(opening + timing.in_pieces(redraw + output, turn.pieces) + [:read_to_end]) {
+    _ = Algebra.enter("p1")
+    Algebra.resize(320)
+    expect Algebra.enter("p2") == turn.reply(2)
   }
 }

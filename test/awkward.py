@@ -58,6 +58,22 @@ while True:
         assert run.returncode == 0 and f"verified: {2**300}\n" in run.stdout, run
 
 
+def test_prompt_that_is_redrawn_when_the_window_widens():
+    console = r"""
+import signal, os, time
+signal.signal(signal.SIGWINCH, lambda *_: os.write(1, b"\r\033[K1: "))
+while True:
+    line = input("1: ").rstrip(";")
+    if line != "%":
+        answer = line
+    time.sleep(0.1)
+    print(answer)
+"""
+    digits = "1234567890" * 10
+    run = solve(f"{digits}\nx", sys.executable, console)
+    assert run.stdout == f"> {digits}\nverified: {digits}\n  (window widened to 320 columns)\n> x\nverified: x\n", run
+
+
 def test_long_line_after_the_console_resets_its_terminal():
     console = 'while stty sane; printf "1: "; read -r line; do echo "${line%;}"; done'
     digits = "1234567890" * 1000
