@@ -20,6 +20,8 @@ pub fn Dialect.has_prompt(self, output: Str) -> Bool {
 // key such as Enter or Ctrl-C, would bring an extra prompt, and answers would then come out of
 // step.
 pub fn Dialect.statement_in(self, problem: Str) -> Text? {
+  claim if result is some(statement) { @is_one_statement(statement) }
+
   statement = problem.replace("\t", " ").trim().trim_suffix(@terminator)
   if statement.is_empty() or statement.bytes.any(byte => byte < 0x20 or byte == 0x7f) {
     return none
@@ -27,6 +29,12 @@ pub fn Dialect.statement_in(self, problem: Str) -> Text? {
 
   if @has_terminator(statement) { return none }
   statement
+}
+
+pub spec fn Dialect.is_one_statement(self, text: Str) -> Bool {
+  text.size > 0
+    and (every byte in text.bytes { byte >= 0x20 and byte != 0x7f })
+    and (@terminator.is_empty() or not text.contains(@terminator))
 }
 
 // Macsyma and REDUCE end a statement at either a semicolon or a dollar sign.

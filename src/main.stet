@@ -25,7 +25,10 @@ data Options {
   error: List<Filled>,  // text that marks its error messages, in place of *****
   timeout: Timeout = 1m,  // how long to wait for each prompt
   pictures: Bool,  // show the pictures of verified formulas too
-} where console is not none or arg.is_empty(), "--arg needs --console"
+}
+  where console is not none or arg.is_empty(), "--arg needs --console",
+    again.is_empty() or Dialect { terminator }.statement_in(again) is not none,
+    "--again has to be one statement"
 
 type Filled = Text where not it.is_empty(), "can't be empty"
 type Timeout = Duration where it > 0s, "must be more than 0s"
@@ -50,6 +53,19 @@ const exit_console: u8 = 3
 
 // Each answer is written as soon as it's known. Returns whether they were all verified.
 fn solve_each(take problems: io.Reader, options: Options) -> Bool {
+  // An answer is reported under the problem that it was solved for.
+  claim before report.describe(answer, _) {
+    last solver.solve(statement, _) returned solved
+      and solved == answer
+      and last report.heading(problem) returned _
+      and options.dialect().statement_in(problem) == statement
+  }
+
+  // Neither a problem nor its repeat can bring a second prompt by holding a second statement.
+  claim before solver.solve(statement, again) {
+    options.dialect().is_one_statement(statement) and options.dialect().is_one_statement(again)
+  }
+
   var all_verified = true
   while problems.read_line() is some(line) {
     problem = line.trim().utf8_lossy()
@@ -57,7 +73,7 @@ fn solve_each(take problems: io.Reader, options: Options) -> Bool {
 
     io.write_stdout(report.heading(problem))
     if options.dialect().statement_in(problem) is some(statement) {
-      again = if options.again.is_empty() { statement } else { options.again }
+      again = options.dialect().statement_in(options.again) else statement
       answer = solver.solve(statement, again)
       io.write_stdout(report.describe(answer, always_draw: options.pictures))
       if answer.verdict is not :verified(_) { all_verified = false }

@@ -1,6 +1,7 @@
 // These tests run the real main on a simulated machine. test/ tries it on real pseudo-terminals.
 import exec { Script, ScriptStep }
 import server/scenarios { CommandResult, run_command }
+import ./timing
 
 fn with_tool(scene: fn()) { scenarios.run(main, autostart: false, scene) }
 
@@ -82,9 +83,43 @@ test "earlier answers are kept when the console ends" with scenarios {
   })
 }
 
+test "a wrapped answer is recalled with one terminator, even if --again has its own"
+    with scenarios {
+  with_tool(() => {
+    digits = "7".repeat(100)
+    Exec.register("algebra", replying([digits[..80], digits, digits]))
+    expect run_command("solve --console algebra --again 'ws;'", input: "n")
+      == CommandResult { stdout: "> n\nverified: {digits}\n  (window widened to 320 columns)\n" }
+    expect Exec.stdin_of(0) == "n;\nws;\n{digits};\n"
+  })
+}
+
+test "an answer that comes too late isn't given to the next problem" (pieces: timing.Pieces)
+    with scenarios {
+  with_tool(() => {
+    output = "20\n3: "
+    late = each(0..output.size)
+    var steps: List<ScriptStep> = [:stdout("1: ")]
+    for reply in ["10\n2: ", "10\n2: ", output[..late]] {
+      steps.append([ScriptStep.read_until("\n")] + timing.in_pieces(reply, pieces))
+    }
+
+    steps.append([:sleep(61s), :stdout(output[late..]), :read_to_end])
+    Exec.register("algebra", Script { steps })
+    ended = run_command("solve --console algebra", input: "a\nb\nc")
+    expect ended.exit_code == 3 and ended.stdout == "> a\nverified: 10\n> b\n"
+  })
+}
+
 test "a wrong command line or a missing file exits with 2" with scenarios {
   with_tool(() => {
-    arguments = each("solve missing", "solve --prompt ''", "solve --timeout 0s", "solve --arg x")
+    arguments = each(
+      "solve missing",
+      "solve --prompt ''",
+      "solve --timeout 0s",
+      "solve --arg x",
+      "solve --again 'a; b'",
+    )
     expect run_command(arguments).exit_code == 2
   })
 }

@@ -9,6 +9,15 @@ pub fn heading(problem: Str) -> Text {
 }
 
 pub fn describe(answer: Answer, always_draw: Bool) -> Text {
+  // The report begins with "verified: " just if the verdict is that, and then gives the formula.
+  claim if answer.verdict is :verified(formula) { result.starts_with("verified: {formula}\n") }
+  claim if answer.verdict is not :verified(_) { not result.starts_with("verified") }
+
+  // Any other verdict's line is followed by the picture.
+  claim if answer.verdict is not :verified(_) {
+    result.starts_with("{headline(answer.verdict)}\n{quoted(answer.picture)}")
+  }
+
   var text = "{headline(answer.verdict)}\n"
   if always_draw or answer.verdict is not :verified(_) { text += quoted(answer.picture) }
   if answer.verdict is :unverified(_, redrawn) {

@@ -142,3 +142,47 @@ test "a console that ignores its window's size gets no formula" {
   expect solve("x")
     == Answer { picture: wrapped.picture, verdict: :unreadable, columns: 320, was_widened: true }
 }
+
+// A console that prints a stray answer just after one statement is typed. Nothing shows that it's
+// out of turn, so each reply from then on belongs to the statement before.
+type LateConsole { console: FakeConsole, statements_in_step: Int, owed: Algebra.enter }
+
+LateConsole is Algebra {
+  fn enter(edit self, statement: Str) -> Algebra.enter {
+    reply = @console.enter(statement)
+    @statements_in_step -= 1
+    if @statements_in_step >= 0 { reply } else { replace(edit @owed, reply) }
+  }
+
+  fn columns(self) -> Columns { @console.width }
+  fn resize(edit self, columns: Columns) { @console.width = columns }
+}
+
+table Problem | text: Str {
+  name        | "x"
+  fraction    | "1/2"
+  wide        | "10^100"
+  other_wide  | "10^101"
+  tower       | "a/b/c"
+  mistake     | "1/0"
+}
+
+type Problems = List<Problem> where it.size <= 8
+type Count = Int where 0 <= it <= 6
+
+test "a console that's one answer behind never gets another problem's formula verified" (
+  problems: Problems,
+  statements_in_step: Count,
+  stray: Problem,
+) {
+  var source = FakeConsole {}
+  owed = source.enter(stray.text)
+  with Algebra = LateConsole { console: FakeConsole {}, statements_in_step, owed } {
+    for problem in problems {
+      if solve(problem.text).verdict is :verified(text) {
+        var reference = Calculator()
+        expect text == formula.write(reference.answer(problem.text))
+      }
+    }
+  }
+}
