@@ -67,7 +67,7 @@ type Turns = List<Turn> where 1 <= it.size <= 6
 // No two turns draw the same picture, unless they draw none.
 fn Turn.drawing(self, number: Int) -> Text {
   match @kind {
-    :number => "{number}00\n"
+    :number => "    {number}00\n"
     :power => " {number}\nx\n"
     :error => "***** error {number}\n"
     :nothing => ""
