@@ -117,11 +117,7 @@ fn Parser.series(edit self) -> Exprs {
   claim if succeeds { passed(expr.integers_in_all(result), old self, self) }
 
   var items: List<Expr> = [@sum()]
-  while @eat(:comma) {
-    invariant passed(expr.integers_in_all(items), old self, self)
-
-    items.push(@sum())
-  }
+  while @eat(:comma) { items.push(@sum()) }
 
   items
 }

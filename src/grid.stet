@@ -80,12 +80,6 @@ pub fn cells(picture: Picture, matrix: Region) -> List<List<Region>> {
 
     var depth = 0  // The gaps in an inner matrix don't divide this one.
     for column in inside.left..inside.right {
-      invariant marks_ink(used_rows, used_columns, picture, Region { ..inside, bottom: row })
-      invariant every earlier in inside.left..column {
-        picture.ink(row, earlier) == ' '
-          or (used_rows[row - inside.top] and used_columns[earlier - inside.left])
-      }
-
       character = picture.at(row, column)
       depth += nesting(character)
       if character != ' ' or depth > 0 {
@@ -123,9 +117,6 @@ fn bands(used: [Bool], offset: Int, gap: Int) -> List<(Int, Int)> {
   var found = List<(Int, Int)>()
   for index, is_used in used {
     invariant every band in found { band.0 < band.1 <= offset + index }
-    invariant every at in offset..offset + index {
-      if used[at - offset] { is_in_band(found, at) }
-    }
 
     if not is_used { continue }
     at = offset + index

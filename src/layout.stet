@@ -141,7 +141,6 @@ fn Walk.matrix(edit self) {
     if row > 0 { @add(:comma) }
     @add(:open_row)
     for column, cell in cells {
-      invariant every done in rows[..row] { has_parts(@pieces, done) }
       invariant has_parts(@pieces, cells[..column])
 
       if column > 0 { @add(:comma) }

@@ -76,10 +76,6 @@ proof fn separated_by_links(operator: u8, operands: [Shape]) {
   if operands.size > 1 {
     earlier = operands[..operands.size - 1]
     separated_by_links(operator, earlier)
-    last = Link { operator, operand: operands[operands.size - 1] }
-    links = earlier[1..].map(operand => Link { operator, operand })
-    prove operands[1..].map(operand => Link { operator, operand }) == links + [last]
-    prove bare_links(links + [last]) == bare_links(links) + linked(bare(last.operand), last)
   }
 }
 
@@ -117,12 +113,6 @@ proof fn bare_reads_back(shape: Shape, level: Int, rest: [Symbol]) {
   require reads_back(shape) and list_level <= level <= tightness(shape) and stops(rest, level)
   claim parse(bare(shape) + rest, level) == Parsed { shape, rest }
 
-  next = Next { symbols: rest }
-  prove parse(bare(shape) + next.symbols, tightness(shape))
-      == Parsed { shape, rest: next.symbols } by {
-    unfold reads_back(shape) 1
-  }
-
   loosen(bare(shape) + rest, Parsed { shape, rest }, tightness(shape), level)
 }
 
@@ -134,8 +124,6 @@ proof fn operand_reads_back(shape: Shape, written_at: Int, level: Int, rest: [Sy
   if tightness(shape) < written_at {
     symbols = as_operand(shape, written_at) + rest
     bare_reads_back(shape, sum_level, [Symbol.mark(')')] + rest)
-    prove symbols[1..] == bare(shape) + ([Symbol.mark(')')] + rest)
-    prove meaning.parse_atom(symbols) == Parsed { shape, rest }
     loosen(symbols, Parsed { shape, rest }, atom_level, level)
   } else {
     bare_reads_back(shape, level, rest)
@@ -160,8 +148,6 @@ proof fn links_read_back(links: [Link], level: Int, rest: [Symbol]) {
     links_read_back(links[1..], level, rest)
     operand_reads_back(link.operand, level_after(link.operator), level + 1, later)
     prove bare_links(links) == [Symbol.mark(link.operator)] + operand + bare_links(links[1..])
-    prove (bare_links(links) + rest)[1..] == operand + later
-    prove links == [link] + links[1..]
   }
 }
 
@@ -171,8 +157,6 @@ proof fn chain_reads_back(first: Shape, links: [Link], level: Int) {
   claim reads_back(:chain(first, links)) and tightness(:chain(first, links)) == level
 
   shape = Shape.chain(first, links)
-  prove tightness(shape) == level and level != negation_level
-  prove bare(shape) == as_operand(first, level + 1) + bare_links(links)
   prove every next: Next {
     if stops(next.symbols, level) {
       parse(bare(shape) + next.symbols, level) == Parsed { shape, rest: next.symbols }
@@ -180,8 +164,6 @@ proof fn chain_reads_back(first: Shape, links: [Link], level: Int) {
   } by {
     links_read_back(links, level, next.symbols)
     operand_reads_back(first, level + 1, level + 1, bare_links(links) + next.symbols)
-    prove bare(shape) + next.symbols
-      == as_operand(first, level + 1) + (bare_links(links) + next.symbols)
   }
 }
 
@@ -206,7 +188,6 @@ proof fn call_reads_back(function: [u8], arguments: Shape) {
     parse(bare(shape) + next.symbols, atom_level) == Parsed { shape, rest: next.symbols }
   } by {
     bare_reads_back(arguments, list_level, [Symbol.mark(')')] + next.symbols)
-    prove (bare(shape) + next.symbols)[2..] == bare(arguments) + ([Symbol.mark(')')] + next.symbols)
   }
 }
 
@@ -219,7 +200,6 @@ proof fn row_reads_back(cells: Shape) {
     parse(bare(shape) + next.symbols, atom_level) == Parsed { shape, rest: next.symbols }
   } by {
     bare_reads_back(cells, list_level, [Symbol.mark(']')] + next.symbols)
-    prove (bare(shape) + next.symbols)[1..] == bare(cells) + ([Symbol.mark(']')] + next.symbols)
   }
 }
 
@@ -234,7 +214,6 @@ proof fn negation_reads_back(value: Shape) {
     }
   } by {
     operand_reads_back(value, product_level, product_level, next.symbols)
-    prove (bare(shape) + next.symbols)[1..] == as_operand(value, product_level) + next.symbols
   }
 }
 
@@ -352,8 +331,6 @@ pub proof fn add_word(text: [u8], word: [u8]) {
   claim meaning.symbols_in(text + word) == meaning.symbols_in(text) + [Symbol.word(word)]
 
   start = word[..word.size - 1]
-  prove (text + word)[..text.size + word.size - 1] == text + start
-  prove word == start + [word[word.size - 1]]
   if word.size > 1 { add_word(text, start) }
 }
 
