@@ -9,6 +9,8 @@ test "a problem is one statement, with or without its terminator" {
   expect Dialect {}.statement_in(each("a; b", "a$ b", "a;;", ";", "a\rb", "a\u{3}", "a\u{7f}"))
     is none
   expect Dialect { terminator: "" }.statement_in("a") == "a"
+  expect Dialect { terminator: ";;" }.statement_in("a; b;;") == "a; b"
+  expect Dialect { terminator: ";;" }.statement_in("a;; b") is none
 }
 
 test "the echo and the label aren't part of the picture" {

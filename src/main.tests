@@ -94,6 +94,18 @@ test "a wrapped answer is recalled with one terminator, even if --again has its 
   })
 }
 
+test "both pictures are shown if the wider window gets another answer" with scenarios {
+  with_tool(() => {
+    digits = "7".repeat(80)
+    Exec.register("algebra", replying([digits, "%"]))
+    expect run_command("solve --console algebra", input: "n") == CommandResult {
+      exit_code: 1,
+      stdout: "> n\nchanged: the wider window got a different answer (see --again)\n"
+        + "  | {digits}\n  asked again, it drew:\n  | %\n  (window widened to 320 columns)\n",
+    }
+  })
+}
+
 test "an answer that comes too late isn't given to the next problem" (pieces: timing.Pieces)
     with scenarios {
   with_tool(() => {

@@ -103,6 +103,10 @@ test "an integer that overhangs its bar isn't cut into a numerator and an expone
   expect formula_in(each("12|-|3", "123|--|45", "xy|-|3")) == "unreadable"
 }
 
+test "a picture that's nested too deeply is unreadable" {
+  expect formula_in("(".repeat(1001) + "x" + ")".repeat(1001)) == "unreadable"
+}
+
 test "a tall tower that ends in nonsense is given up quickly" {
   expect formula_in("a|-|".repeat(60) + "?") == "unreadable"
 }

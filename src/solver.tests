@@ -130,6 +130,14 @@ test "the widest window is used nearly to its edge, and what overflows it is kep
   expect answer.verdict == :too_wide and answer.picture.text().count("x") == 65_536
 }
 
+test "a tall picture that fills most of the widest window gets a formula only if it's verified" {
+  name = "x".repeat(40_000)
+  _ = solve("y: 1/{name} + z")
+  _ = solve("z: 2")
+  answer = solve(each("y", "{name}/b/c"))
+  expect answer.verdict == :too_wide and answer.picture.text().contains(name)
+}
+
 test "an answer that even the widest window clips at a blank gets no formula" {
   Algebra.overflow = :clips
   expect solve("1/" + "x".repeat(65_534) + " + y").verdict == :too_wide
