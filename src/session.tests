@@ -144,3 +144,17 @@ test "a prompt that's redrawn for a wider window isn't the end of the answer" (
     expect Algebra.enter("p2") == turn.reply(2)
   }
 }
+
+test "only the first answer after a resize can't be blank" {
+  var steps = List<ScriptStep>()
+  for reply in ["a\r\n1: ", "a\r\n1: ", "1: "] {
+    steps.append([:stdout(reply), :read_until(";\n")])
+  }
+
+  with Algebra = console(steps) {
+    _ = Algebra.enter("a")
+    Algebra.resize(320)
+    _ = Algebra.enter("%")
+    expect Algebra.enter("b") == :drew(Display.of(""))
+  }
+}
