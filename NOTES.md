@@ -2,6 +2,7 @@
 
 ## Open questions
 - **Which console do the students use?** SPEC.md doesn't name it, and none was at hand. The pictures follow the common style of Macsyma and REDUCE, and the prompt and other habits are options.
+- **May the tool ask extra questions, to keep rule 6 with any console?** If a console prints a prompt out of turn, and the rest only comes after the next statement is typed, that looks like a normal answer. Until some output is caught arriving early, a flagged picture may then be under the wrong problem. Asking for `%` after each flag would show it, but would add statements to the student's session, so it isn't done.
 - **What counts as two readings?** Here it's two different trees, even if their values are equal. Stacked bars of one length are the usual cause.
 
 ## Rules that must always hold
@@ -15,6 +16,7 @@
 ## Other rules
 - Blank lines, and lines that begin with `#`, aren't problems.
 - A line is skipped if it has a control character, or a terminator anywhere but its end. If the terminator is `;` or `$`, the other one isn't allowed anywhere.
+- `--again` has to be one statement by the same rule, or it's a bad option.
 - Two pictures are the same if they differ only in their margins and labels.
 - Parentheses that change no grouping, as in `(a b) + c`, are dropped. Those in `(a + b) + c` are kept.
 - Of two stacked bars, the longer is the main one. Equal bars are ambiguous unless a sign or an operand beside them shows the baseline. A label or another cell of a matrix doesn't count.
