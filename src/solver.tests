@@ -123,6 +123,12 @@ test "another answer isn't taken for the one that wrapped" {
   expect answer.verdict is :changed(_) and answer.picture.text().count("0") == 100
 }
 
+test "a retyped problem's second answer isn't taken for the rest of its first" {
+  _ = solve("10^75")
+  answer = solve("%*10", again: "%*10")
+  expect answer.verdict is :changed(_) and answer.picture.text() == "1" + "0".repeat(76)
+}
+
 test "the widest window is used nearly to its edge, and what overflows it is kept as drawn" {
   expect solve("1/" + "x".repeat(65_531)).verdict is :verified(_)
   expect solve("1/" + "x".repeat(65_532)).verdict == :too_wide
