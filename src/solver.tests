@@ -129,6 +129,26 @@ test "a retyped problem's second answer isn't taken for the rest of its first" {
   expect answer.verdict is :changed(_) and answer.picture.text() == "1" + "0".repeat(76)
 }
 
+test "a formula is the problem's own answer, even if asking again would change that" {
+  set_time_limit(120s)
+  Algebra.overflow = each(Overflow.all)
+  step = each("-n", "10*n", "n + 9", "1/n", "n*n", "n/10", "n")
+  start =
+    "n: {each("10^k + 3", "10^k/7")}".replace("k", "{each(74, 75, 76, 77, 78, 79, 80, 318, 319)}")
+  problem = "n: {step}"
+  var reference = Calculator()
+  _ = reference.answer(start)
+  _ = Algebra.calculator.answer(start)
+
+  is_retyped = each(true, false)
+  verdict = solve(problem, again: if is_retyped { problem } else { "%" }).verdict
+  if verdict is :changed(_) {
+    expect is_retyped and step != "n"
+  } else {
+    expect verdict == :verified(formula.write(reference.answer(problem)))
+  }
+}
+
 test "the widest window is used nearly to its edge, and what overflows it is kept as drawn" {
   expect solve("1/" + "x".repeat(65_531)).verdict is :verified(_)
   expect solve("1/" + "x".repeat(65_532)).verdict == :too_wide
