@@ -24,7 +24,7 @@ pub type Verdict =
   | silence
 
 // `again` is the statement that redraws the last answer. Entering the problem a second time would
-// repeat its work, and any assignment in it.
+// repeat its work, and any assignment in it, so that's only for a console that has no other way.
 pub fn solve(statement: Str, again: Str = "%") -> Answer {
   // A verified formula was typed after the problem, and the console drew the same picture from it.
   claim if succeeds and result.verdict is :verified(text) {
@@ -63,6 +63,14 @@ pub fn solve(statement: Str, again: Str = "%") -> Answer {
         or (result.columns == 65_535 and result.verdict is :verified(_)))
   }
 
+  // If the problem had to be retyped, it gets a formula only if it drew the same picture twice
+  // running.
+  claim if succeeds and result.verdict is :verified(_) | :unverified(_, _) {
+    if result.was_widened and again == statement {
+      next_answer() is some(:drew(drawn)) and drawn.picture == result.picture
+    }
+  }
+
   // A picture that was drawn with room to spare gets the verdict that its readings call for: a
   // formula if it has one, and a flag if it has two.
   claim if succeeds and latest_answer() is some(:drew(drawn)) {
@@ -86,7 +94,8 @@ pub fn solve(statement: Str, again: Str = "%") -> Answer {
   // back.
   claim if succeeds and reader.read_picture(result.picture) is :ambiguous(_, _) {
     result.verdict is not :verified(_) | :unverified(_, _)
-      and Algebra.enter.calls.size == Algebra.resize.calls.size + 1
+      and Algebra.enter.calls.size
+        <= Algebra.resize.calls.size + if result.was_widened and again == statement { 2 } else { 1 }
   }
 
   // Each other flag has its cause in what the console did.
@@ -102,7 +111,13 @@ pub fn solve(statement: Str, again: Str = "%") -> Answer {
         and (latest_answer() == :complained(other)
           or (latest_answer() is some(:drew(drawn))
             and drawn.picture == other
-            and not window.has_same_characters(result.picture, other)))
+            and not window.has_same_characters(result.picture, other))
+          or (again == statement
+            and (next_answer() == :complained(other)
+              or (next_answer() is some(:drew(drawn))
+                and drawn.picture == other
+                and latest_answer() is some(:drew(earlier))
+                and earlier.picture != other))))
       else => true
     }
   }
@@ -112,12 +127,15 @@ pub fn solve(statement: Str, again: Str = "%") -> Answer {
     == (Algebra.resize failed _
       or any Algebra.enter returned reply { reply is not :drew(_) | :complained(_) })
 
-  // The problem is typed first, and each time that the window is widened, it's asked for again.
+  // The problem is typed first, and each time that the window is widened, it's asked for again. If
+  // that's by retyping it, it's retyped once more.
   claim before Algebra.enter(typed) {
     if Algebra.enter.calls.size == 0 {
       typed == statement
     } else if Algebra.enter.calls.size == Algebra.resize.calls.size {
       typed == again
+    } else if Algebra.enter.calls.size == Algebra.resize.calls.size + 1 {
+      if Algebra.resize.calls.size > 0 and again == statement { typed == statement }
     }
   }
 
@@ -137,15 +155,13 @@ pub fn solve(statement: Str, again: Str = "%") -> Answer {
     :drawing(drawn) => drawn
   }
 
-  while window.may_have_wrapped(display, columns) {
+  first = display.picture
+  while columns < window.max_columns and window.may_have_wrapped(display, columns) {
     invariant Algebra.enter.calls.size == Algebra.resize.calls.size + 1
+    invariant was_widened == (Algebra.resize.calls.size > 0)
     invariant latest_answer() == :drew(display)
 
     picture = display.picture
-    if columns == window.max_columns {
-      return Answer { picture, verdict: judge_at_widest(display), columns, was_widened }
-    }
-
     narrow = columns
     columns = window.wider(narrow)
     Algebra.resize(columns)
@@ -156,7 +172,27 @@ pub fn solve(statement: Str, again: Str = "%") -> Answer {
     }
   }
 
-  Answer { picture: display.picture, verdict: judge(display.picture), columns, was_widened }
+  // Retyping `n: -n` or `10*%` brings a new answer that can pass for the old one unwrapped. Only
+  // two answers in one window can be compared exactly.
+  if was_widened and again == statement {
+    match ask(again) {
+      :drawing(redrawn) if redrawn.picture == display.picture => {}
+      other => return Answer {
+        picture: first,
+        verdict: :changed(other.picture()),
+        columns,
+        was_widened,
+      }
+    }
+  }
+
+  verdict = if window.may_have_wrapped(display, columns) {
+    judge_at_widest(display)
+  } else {
+    judge(display.picture)
+  }
+
+  Answer { picture: display.picture, verdict, columns, was_widened }
 }
 
 spec fn has_room_to_spare(drawn: Display, columns: Int) -> Bool {
@@ -167,6 +203,11 @@ spec fn has_room_to_spare(drawn: Display, columns: Int) -> Bool {
 // The console's reply to the problem, or if the window was widened, its first reply after that.
 spec fn latest_answer() -> Algebra.enter? {
   Algebra.enter.calls.get(Algebra.resize.calls.size)?.result
+}
+
+// Its reply to the statement after that one.
+spec fn next_answer() -> Algebra.enter? {
+  Algebra.enter.calls.get(Algebra.resize.calls.size + 1)?.result
 }
 
 // No wider window can show whether this picture is whole, so only a verified formula is given.
