@@ -145,6 +145,22 @@ test "a prompt that's redrawn for a wider window isn't the end of the answer" (
   }
 }
 
+test "a prompt that's redrawn before the next statement is typed isn't out of turn" {
+  with Algebra = console([
+    :stdout("a\r\n2: "),
+    :sleep(1s),
+    :stdout("\r\n2: "),
+    :read_until(";\n"),
+    :stdout("a\r\n3: "),
+    :read_to_end,
+  ]) {
+    _ = Algebra.enter("a")
+    Algebra.resize(320)
+    _ = tasks.sleep(2s)
+    expect Algebra.enter("%") == :drew(Display.of("a"))
+  }
+}
+
 test "only the first answer after a resize can't be blank" {
   var steps = List<ScriptStep>()
   for reply in ["a\r\n1: ", "a\r\n1: ", "1: "] {
