@@ -161,6 +161,25 @@ test "a prompt that's redrawn before the next statement is typed isn't out of tu
   }
 }
 
+test "it doesn't matter how much of a redrawn prompt comes before the next statement" (turn: Turn) {
+  redraw = each("\r", "\r   \r", "\r\u{1b}[K", "\r\n", "") + "2: "
+  early = each(0..=redraw.size)
+  if turn.kind is :nothing { return }
+  opening: List<ScriptStep> = [
+    :stdout("a\r\n2: "),
+    :sleep(1s),
+    :stdout(redraw[..early]),
+    :read_until(";\n"),
+  ]
+  rest = timing.in_pieces(redraw[early..] + turn.output(2), turn.pieces)
+  with Algebra = console(opening + rest + [:read_to_end]) {
+    _ = Algebra.enter("p1")
+    Algebra.resize(320)
+    _ = tasks.sleep(2s)
+    expect Algebra.enter("p2") == turn.reply(2)
+  }
+}
+
 test "only the first answer after a resize can't be blank" {
   var steps = List<ScriptStep>()
   for reply in ["a\r\n1: ", "a\r\n1: ", "1: "] {
