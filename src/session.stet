@@ -79,6 +79,7 @@ pub Session is Algebra {
 
   // The kernel tells the console, by SIGWINCH.
   fn resize(edit self, columns: Columns) {
+    @check_still_at_prompt()
     :done = Exec.resize(@terminal, rows, columns) else fail Loss.broken
     @width = columns
     @prompt_at_resize = @screen.cursor_line().utf8_lossy()
@@ -86,7 +87,8 @@ pub Session is Algebra {
 }
 
 fn Session.exchange(edit self, statement: Str) -> Text {
-  @check_still_at_prompt()
+  // After a resize, a redrawn prompt may come at any moment, so it's read along with the answer.
+  if @prompt_at_resize is none { @check_still_at_prompt() }
   @restore_modes()
   @screen.clear()
 

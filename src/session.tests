@@ -58,6 +58,14 @@ test "a second answer isn't taken for the next statement's" {
   }
 }
 
+test "a second answer isn't taken for the one in a wider window" {
+  with Algebra = console([:stdout("a\r\n2: "), :sleep(1s), :stdout("b\r\n3: "), :read_to_end]) {
+    _ = Algebra.enter("a$ b")
+    _ = tasks.sleep(2s)
+    expect Algebra.resize(320) fails Loss.out_of_step
+  }
+}
+
 type Kind = number | power | error | nothing
 
 // How a console answers one statement, and how long it's left idle afterward.
