@@ -96,6 +96,21 @@ while True:
     assert run.stdout.endswith("\nverified: 42\n"), run.stderr
 
 
+def test_echo_with_no_terminator_is_told_from_an_answer():
+    console = r"""
+import sys
+while True:
+    line = input("1: ")
+    if sys.argv[1] == "echo":
+        print(line)
+    print({"clear(x)": "", "h": "h\n-\n2\n", "h/2": "h\n-\n2\n", "7": "7\n"}[line.strip()], end="")
+"""
+    expected = "> clear(x)\nblank: the console drew nothing\n> h\nverified: h/2\n> 7\nverified: 7\n"
+    for habit in ("echo", "quiet"):
+        run = solve("clear(x)\nh\n7", sys.executable, console, f"--arg={habit}", "--terminator", "")
+        assert run.stdout == expected, run.stdout
+
+
 def test_console_that_is_missing_or_dies_or_babbles():
     run = solve("x", "no-such-console", "")
     assert run.returncode == 3 and "didn't start" in run.stderr, run
