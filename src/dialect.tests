@@ -28,3 +28,15 @@ test "with no terminator, an answer that repeats the problem is kept" {
   expect Dialect { terminator: "" }.display_in(each("42\n", "42\n42\n"), "42").picture.rows
     == ["42"]
 }
+
+test "the echo is left out and nothing else, however like it the answer is" {
+  dialect = Dialect { terminator: each(";", "") }
+  statement = each("x", "42", "x + 1")
+  echo = each("", "{dialect.line_for(statement)}\n")
+  var drawn = ""
+  for _ in 0..each(0..=2) {
+    drawn += each("#\n", "# \n", " #\n", "#2\n", "-\n", "\n").replace("#", statement)
+  }
+
+  expect dialect.display_in(echo + drawn, statement) == Display.of(drawn)
+}

@@ -94,7 +94,7 @@ fn Session.exchange(edit self, statement: Str) -> Text {
 
   // A console that echoes a long line would block, unless it's read while the line is typed.
   terminal = @terminal
-  line = "{statement}{@dialect.terminator}\n"
+  line = "{@dialect.line_for(statement)}\n"
   _ = tasks.all(() => @read_answer(statement), () => type_line(terminal, line))
 
   output = @output()
