@@ -16,6 +16,7 @@
 ## Other rules
 - Blank lines, and lines that begin with `#`, aren't problems.
 - A line is skipped if it has a control character, or a terminator anywhere but its end. If the terminator is `;` or `$`, the other one isn't allowed anywhere.
+- With `--terminator ''`, three blanks are typed after each statement, which tell its echo from an answer that repeats it.
 - `--again` has to be one statement by the same rule, or it's a bad option.
 - Two pictures are the same if they differ only in their margins and labels.
 - Parentheses that change no grouping, as in `(a b) + c`, are dropped. Those in `(a + b) + c` are kept.

@@ -46,8 +46,11 @@ fn Dialect.has_terminator(self, text: Str) -> Bool {
   }
 }
 
-// Returns the line that's typed for a statement, without its newline.
-pub fn Dialect.line_for(self, statement: Str) -> Text { statement + @terminator }
+// Returns the line that's typed for a statement, without its newline. The terminator is what tells
+// its echo from an answer, so if there's none, blanks take its place.
+pub fn Dialect.line_for(self, statement: Str) -> Text {
+  statement + if @terminator.is_empty() { "   " } else { @terminator }
+}
 
 // Returns the picture in what the console printed between a statement and the next prompt.
 pub fn Dialect.display_in(self, output: Str, statement: Str) -> Display {
@@ -70,10 +73,7 @@ pub fn Dialect.is_error(self, message: Picture) -> Bool {
 // The terminal's echo is off, but a console with a line editor may have its own.
 fn Dialect.without_echo(self, output: Str, statement: Str) -> Str {
   (first, some(rest)) = output.cut('\n') else return output
-  if first != @line_for(statement) { return output }
-
-  // With no terminator to tell them apart, a lone 42 after typing 42 is the answer.
-  if @terminator.is_empty() and rest.is_blank() { output } else { rest }
+  if first == @line_for(statement) { rest } else { output }
 }
 
 // Blanks take the label's place, so that the row stays in line with the others.

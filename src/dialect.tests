@@ -25,7 +25,7 @@ test "the reach counts a label and an indent, but not the echo or blanks at the 
 }
 
 test "with no terminator, an answer that repeats the problem is kept" {
-  expect Dialect { terminator: "" }.display_in(each("42\n", "42\n42\n"), "42").picture.rows
+  expect Dialect { terminator: "" }.display_in(each("42\n", "42   \n42\n"), "42").picture.rows
     == ["42"]
 }
 
