@@ -188,6 +188,24 @@ test "it doesn't matter how much of a redrawn prompt comes before the next state
   }
 }
 
+test "a prompt that's redrawn one statement late isn't a blank answer" {
+  with Algebra = console([
+    :stdout("a\r\n2: "),
+    :read_until(";\n"),
+    :stdout("a\r\n3: "),
+    :read_until(";\n"),
+    :stdout("\r\u{1b}[K3: "),
+    :sleep(1s),
+    :stdout("b\r\n4: "),
+    :read_to_end,
+  ]) {
+    _ = Algebra.enter("a")
+    Algebra.resize(320)
+    _ = Algebra.enter("%")
+    expect Algebra.enter("b") == :drew(Display.of("b"))
+  }
+}
+
 test "only the first answer after a resize can't be blank" {
   var steps = List<ScriptStep>()
   for reply in ["a\r\n1: ", "a\r\n1: ", "1: "] {
