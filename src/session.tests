@@ -206,6 +206,25 @@ test "a prompt that's redrawn one statement late isn't a blank answer" {
   }
 }
 
+// The redraw comes in two parts, and the next statement is typed before, between or after them.
+test "a prompt that's redrawn in place changes no answer, whenever it comes" (turn: Turn) {
+  redraw = each("\r", "\r      \r", "\r\u{1b}[K") + "2: "
+  early = each(0..=redraw.size)
+  var steps: List<ScriptStep> = if each(true, false) {
+    [:stdout("a\r\n2: " + redraw[..early])]
+  } else {
+    timing.cut_at("a\r\n2: " + redraw[..early], 6)
+  }
+
+  steps.append([ScriptStep.sleep(3s)] + timing.in_pieces(redraw[early..], []))
+  steps.append([ScriptStep.read_until(";\n")] + timing.in_pieces(turn.output(2), turn.pieces))
+  with Algebra = console(steps + [:read_to_end]) {
+    expect Algebra.enter("p1") == :drew(Display.of("a"))
+    _ = tasks.sleep(each(0s, 2s, 5s))
+    expect Algebra.enter("p2") == turn.reply(2)
+  }
+}
+
 test "only the first answer after a resize can't be blank" {
   var steps = List<ScriptStep>()
   for reply in ["a\r\n1: ", "a\r\n1: ", "1: "] {
