@@ -28,6 +28,7 @@
 - The window starts at 80 columns, grows fourfold at a time, and never shrinks. It grows when a line, with its label and indent, has ink in the last four columns. Since a wrap may leave no mark, it also grows for a picture of several rows that fills about half of it.
 - The answer in the wider window has to have the same letters and digits as before, or be the earlier picture with what the edge had clipped off.
 - With `--again ''`, the problem is retyped in each wider window and once more in the last, where it has to draw the same picture both times. Any assignment in it is made each time.
+- A carriage return and the same prompt, on the prompt's own line, are never an answer, not even a blank one.
 - After the window is widened, the same prompt with nothing above it is taken to have been redrawn, and the answer is still awaited.
 - Asking again and typing back are statements like any other. They advance the console's line numbers, and after a mismatch `%` is what the formula drew.
 - If the console ends, times out or prints out of turn, the run stops, since later problems may depend on earlier ones. Answers so far have been written. The console and all that it started are killed when the tool ends.

@@ -7,7 +7,9 @@ pub type Screen {
   finished: List<u8> = [],
   line: List<u8> = [],
   column: Int = 0,
-  escape: List<u8> = [],  // An escape sequence can be split between two reads.
+  escape: List<u8> = [],               // An escape sequence can be split between two reads.
+  pub readonly prompt: List<u8> = [],  // What was on the first line before it was cleared.
+  has_returned: Bool = false,          // Whether the cursor has gone back over that prompt.
 }
 
 const escape_byte: u8 = 0x1b
@@ -21,13 +23,24 @@ pub fn Screen.write(edit self, bytes: [u8]) {
   }
 }
 
-// An escape sequence that has begun is kept, or its end would be taken for text.
-pub fn Screen.clear(edit self) { self = Screen { escape: @escape } }
+// Starts afresh after a prompt. A line editor may return and draw that again at any moment, which
+// leaves the screen clear. An escape sequence that has begun is kept, or its end would be taken for
+// text.
+pub fn Screen.clear(edit self) {
+  self = Screen { escape: @escape, prompt: copy @before_cursor() }
+}
+
+// Whether nothing has come since it was cleared, but for the start of a redrawn prompt.
+pub fn Screen.is_clear(self) -> Bool {
+  @finished.is_empty()
+    and (@line.is_empty() or (@has_returned and @prompt.starts_with(@line.trim_end())))
+}
 
 // Returns the lines above the cursor's.
 pub fn Screen.finished_lines(self) -> Text { @finished.utf8_lossy() }
 
 pub fn Screen.cursor_line(self) -> [u8] { @line }
+pub fn Screen.before_cursor(self) -> [u8] { @line.first_items(@column) }
 
 fn Screen.obey(edit self, byte: u8) {
   match byte {
@@ -37,7 +50,10 @@ fn Screen.obey(edit self, byte: u8) {
       @line.clear()
       @column = 0
     }
-    '\r' => @column = 0
+    '\r' => {
+      @column = 0
+      @has_returned = true
+    }
     '\t' => @column = (@column + 1).round_up(tab_width)
     0x08 => if @column > 0 { @column -= 1 }
     0x00 | 0x07 => {}  // Padding and the bell leave no mark.
@@ -72,4 +88,5 @@ fn Screen.put(edit self, byte: u8) {
   @line.grow_to(@column + 1, ' ')
   @line[@column] = byte
   @column += 1
+  if @has_returned and @finished.is_empty() and @before_cursor() == @prompt { @clear() }
 }

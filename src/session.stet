@@ -15,7 +15,8 @@ pub type Session {
   timeout: Duration,
   screen: Screen = Screen(),
   width: Columns = window.first_columns,
-  prompt_at_resize: Text? = none,  // A line editor may draw this again, before its next answer.
+  // A console may then print its prompt again, before its next answer.
+  is_just_resized: Bool = false,
 }
 
 pub data NotStarted { reason: Text }
@@ -51,7 +52,10 @@ pub fn Session.start(command: Command, dialect: Dialect, timeout: Duration) -> S
   Session { child, terminal, dialect, timeout }
 }
 
-pub fn Session.wait_until_ready(edit self) { tasks.limit_waits(@timeout, () => @read_to_prompt()) }
+pub fn Session.wait_until_ready(edit self) {
+  tasks.limit_waits(@timeout, () => @read_to_prompt())
+  @screen.clear()
+}
 
 // Returns the last thing on the screen, which often explains why a console was lost.
 pub fn Session.last_line(self) -> Text? {
@@ -82,15 +86,14 @@ pub Session is Algebra {
     @check_still_at_prompt()
     :done = Exec.resize(@terminal, rows, columns) else fail Loss.broken
     @width = columns
-    @prompt_at_resize = @screen.cursor_line().utf8_lossy()
+    @is_just_resized = true
   }
 }
 
 fn Session.exchange(edit self, statement: Str) -> Text {
   // After a resize, a redrawn prompt may come at any moment, so it's read along with the answer.
-  if @prompt_at_resize is none { @check_still_at_prompt() }
+  if not @is_just_resized { @check_still_at_prompt() }
   @restore_modes()
-  @screen.clear()
 
   // A console that echoes a long line would block, unless it's read while the line is typed.
   terminal = @terminal
@@ -98,8 +101,9 @@ fn Session.exchange(edit self, statement: Str) -> Text {
   _ = tasks.all(() => @read_answer(statement), () => type_line(terminal, line))
 
   output = @output()
-  @prompt_at_resize = none
   if @dialect.has_prompt(output) { fail Loss.out_of_step }
+  @screen.clear()
+  @is_just_resized = false
   output
 }
 
@@ -107,8 +111,8 @@ fn Session.exchange(edit self, statement: Str) -> Text {
 // comes back with nothing above it, it was only redrawn.
 fn Session.read_answer(edit self, statement: Str) {
   @read_to_prompt()
-  while @prompt_at_resize is some(prompt)
-      and @screen.cursor_line() == prompt.bytes
+  while @is_just_resized
+      and @screen.before_cursor() == @screen.prompt
       and @dialect.display_in(@output(), statement).picture.height() == 0 {
     @read_more()
     @read_to_prompt()
@@ -118,8 +122,8 @@ fn Session.read_answer(edit self, statement: Str) {
 // Returns the finished lines, without a redrawn prompt at their start.
 fn Session.output(self) -> Text {
   lines = @screen.finished_lines()
-  prompt = @prompt_at_resize else return lines
-  lines.trim_start_chars("\n").strip_prefix(prompt) else lines
+  if not @is_just_resized { return lines }
+  lines.trim_start_chars("\n").strip_prefix(@screen.prompt.utf8_lossy()) else lines
 }
 
 fn type_line(terminal: net.ConnId, line: Str) {
@@ -132,7 +136,7 @@ fn type_line(terminal: net.ConnId, line: Str) {
 }
 
 fn Session.read_to_prompt(edit self) {
-  while not @dialect.is_prompt(@screen.cursor_line()) { @read_more() }
+  while not @dialect.is_prompt(@screen.before_cursor()) { @read_more() }
 }
 
 fn Session.read_more(edit self) {
@@ -154,7 +158,7 @@ fn Session.check_still_at_prompt(edit self) {
     :broken => fail Loss.broken
   }
 
-  if chunk.has('\n') or not @dialect.is_prompt(@screen.cursor_line()) { fail Loss.out_of_step }
+  if not @screen.is_clear() { fail Loss.out_of_step }
 }
 
 // The console may have reset its terminal, as `stty sane` does.
