@@ -111,6 +111,22 @@ while True:
         assert run.stdout == expected, run.stdout
 
 
+def test_line_editor_that_scrolls_its_echo_and_erases_its_prompt():
+    console = r"""
+import os, readline
+while True:
+    os.system("stty sane")
+    line = input("1: ").rstrip("; ")
+    if line != "%":
+        answer = eval(line)
+    print(answer)
+"""
+    for terminator in (";", ""):
+        for problem in ("1+" * 50 + "1", "2**300"):
+            run = solve(problem, sys.executable, console, "--terminator", terminator)
+            assert f"\nverified: {eval(problem)}\n" in run.stdout, run.stdout
+
+
 def test_console_that_is_missing_or_dies_or_babbles():
     run = solve("x", "no-such-console", "")
     assert run.returncode == 3 and "didn't start" in run.stderr, run
