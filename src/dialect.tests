@@ -40,3 +40,18 @@ test "the echo is left out and nothing else, however like it the answer is" {
 
   expect dialect.display_in(echo + drawn, statement) == Display.of(drawn)
 }
+
+test "an echo that's too long for the window is left out too" {
+  dialect = Dialect { terminator: each(";", "") }
+  statement = "12 + 34*5"
+  typed = dialect.line_for(statement)
+  at = each(2..statement.size)
+  echo = each(
+    "<{typed[at..]}",
+    "{typed[..at]}\n{typed[at..]}",
+    "{typed[..1]}\n{typed[1..at]}\n{typed[at..]}",
+  )
+  drawn = each("", "182\n", "<5>\n", "{statement}\n", "12 +\n 34*5\n")
+  expect dialect.display_in("{echo}\n{drawn}", statement) == Display.of(drawn)
+  expect dialect.display_in(drawn, statement) == Display.of(drawn)
+}
