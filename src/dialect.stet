@@ -72,8 +72,30 @@ pub fn Dialect.is_error(self, message: Picture) -> Bool {
 
 // The terminal's echo is off, but a console with a line editor may have its own.
 fn Dialect.without_echo(self, output: Str, statement: Str) -> Str {
-  (first, some(rest)) = output.cut('\n') else return output
-  if first == @line_for(statement) { rest } else { output }
+  typed = @line_for(statement)
+  size = scrolled_echo_size(typed, output) else whole_echo_size(typed, output) else 0
+  output[size..]
+}
+
+// GNU readline shows just the end of a long line, behind a <. Blanks may follow, where it erased.
+fn scrolled_echo_size(typed: Str, output: Str) -> Int? {
+  size = try output.find('\n')
+  end = try output[..size].trim_end().strip_prefix("<")
+  hidden = try typed.trim_end().strip_suffix(end)
+  if not end.is_empty() and hidden.size > 1 { size + 1 } else { none }
+}
+
+// Other editors show all of it, but may break it at the window's edge.
+fn whole_echo_size(typed: Str, output: Str) -> Int? {
+  var unseen = typed, rest = output
+  while not unseen.is_empty() {
+    (line, later) = rest.cut('\n')
+    if line.is_empty() { return none }
+    unseen = try unseen.strip_prefix(line)
+    rest = try later
+  }
+
+  output.size - rest.size
 }
 
 // Blanks take the label's place, so that the row stays in line with the others.

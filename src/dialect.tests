@@ -48,6 +48,7 @@ test "an echo that's too long for the window is left out too" {
   at = each(2..statement.size)
   echo = each(
     "<{typed[at..]}",
+    "<{typed[at..]}      ",
     "{typed[..at]}\n{typed[at..]}",
     "{typed[..1]}\n{typed[1..at]}\n{typed[at..]}",
   )
