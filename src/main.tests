@@ -64,6 +64,14 @@ test "each verdict is reported, and a flagged picture is kept as drawn" with sce
   })
 }
 
+test "a picture with more than two readings isn't said to be one of just two" with scenarios {
+  with_tool(() => {
+    Exec.register("algebra", replying(["a\n-\nb\n-\nc\n-\nd"]))
+    expect run_command("solve --console algebra", input: "(a/b)/(c/d)").stdout.lines()[1]
+      == "ambiguous: its readings include a/(b/(c/d)) and a/((b/c)/d)"
+  })
+}
+
 test "it exits with 0 if every answer is verified" with scenarios {
   with_tool(() => {
     Exec.register("algebra", replying([" 2\nx", " 2\nx"]))
