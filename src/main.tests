@@ -43,7 +43,7 @@ test "each verdict is reported, and a flagged picture is kept as drawn" with sce
         typed back, it drew:
         | y x
       > three
-      ambiguous: it could be a/(b/c) or (a/b)/c
+      ambiguous: its readings include a/(b/c) and (a/b)/c
         | a
         | -
         | b

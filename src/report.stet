@@ -34,7 +34,7 @@ fn headline(verdict: Verdict) -> Text {
   match verdict {
     :verified(formula) => "verified: {formula}"
     :unverified(formula, _) => "mismatch: {formula}"
-    :ambiguous(one, other) => "ambiguous: it could be {one} or {other}"
+    :ambiguous(one, other) => "ambiguous: its readings include {one} and {other}"
     :unreadable => "unreadable: no formula fits this picture"
     :too_wide => "wrapped: even the widest window may not hold this picture"
     :changed(_) => "changed: the wider window got a different answer (see --again)"
