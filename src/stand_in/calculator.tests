@@ -12,6 +12,7 @@ test last_answer {
   "1/2 - 5/6"                  => "-1/3"
   "(-2/3)^-3"                  => "-27/8"
   "0/-4 + 007"                 => "7"
+  "(-1)^2000001"               => "-1"
   "2^100"                      => "1267650600228229401496703205376"
   "factorial(25)/factorial(0)" => "15511210043330985984000000"
   "2^(2/4) + factorial(n)"     => "2^(1/2) + factorial(n)"
