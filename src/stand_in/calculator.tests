@@ -27,6 +27,16 @@ test "what can't be worked out is refused" {
   expect last_answer("2: 3") fails BadSyntax {}
 }
 
+test "a power that stays small is worked out, however large its exponent" {
+  last_digit = each(0..4)
+  exponent = "{each("1", "1000000", "1".repeat(30))}{last_digit}"
+  sign = each("", "-")
+  expect last_answer("1^{sign}{exponent}") == "1"
+  expect last_answer("(-1)^{sign}{exponent}") == if last_digit % 2 == 0 { "1" } else { "-1" }
+  expect last_answer("0^{exponent}") == "0"
+  expect last_answer("0^-{exponent}") fails ratio.Undefined.division_by_zero
+}
+
 test "an answer is its own answer" (steps: samples.Steps) {
   answer = last_answer(formula.write(samples.tree_of(steps))) catch ratio.Undefined(_) { return }
   expect last_answer(answer) == answer
