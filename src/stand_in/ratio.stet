@@ -74,7 +74,14 @@ pub fn Ratio.to_the(self, exponent: Ratio) -> Ratio? {
   if not exponent.is_whole() { return none }
 
   bits = max(@numerator.magnitude.bit_length(), @denominator.magnitude.bit_length())
-  count = exponent.numerator.abs().to_int() else fail Undefined.too_large
+  var size = exponent.numerator.abs()
+
+  // The powers of 0, 1 and -1 repeat from the first on.
+  if bits == 1 and not size.is_zero() {
+    size = Integer.from_int(if size.magnitude.is_odd() { 1 } else { 2 })
+  }
+
+  count = size.to_int() else fail Undefined.too_large
   if count > max_power_bits / bits { fail Undefined.too_large }
 
   power = Ratio { numerator: @numerator.pow(count), denominator: @denominator.pow(count) }
