@@ -3,6 +3,8 @@
 ## Open questions
 - **Which console do the students use?** SPEC.md doesn't name it, and none was at hand. The pictures follow the common style of Macsyma and REDUCE, and the prompt and other habits are options.
 - **May the tool ask extra questions, to keep rule 6 with any console?** If a console prints a prompt out of turn, and the rest only comes after the next statement is typed, that looks like a normal answer. Until some output is caught arriving early, a flagged picture may then be under the wrong problem. Asking for `%` after each flag would show it, but would add statements to the student's session, so it isn't done.
+- **May it ask extra questions, to keep rule 3 with a console that clips at a width of its own?** One that reads its width only at the start, and drops the rest of a line, gets `2^300` verified with 80 of its 91 digits. Typing a longer integer before each formula would show it. For now README.md gives a check to make by hand.
+- **Should a mismatch stop a later problem from using `%`?** After `y: x + 1`, `x: 2` and `y`, the formula `x + 1` is typed back and draws 3. So `%*2` is verified as 6, where by hand it's `(x + 1)*2`. The run could stop at a mismatch, or skip a next problem that names the last answer. For now it goes on.
 - **What counts as two readings?** Here it's two different trees, even if their values are equal. Stacked bars of one length are the usual cause.
 
 ## Rules that must always hold
