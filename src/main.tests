@@ -1,6 +1,10 @@
 // These tests run the real main on a simulated machine. test/ tries it on real pseudo-terminals.
 import exec { Script, ScriptStep }
+import system { FakeDisk, FakeStdin, FakeStdout }
 import server/scenarios { CommandResult, run_command }
+import ./fake_console { FakeConsole }
+import ./formula
+import ./stand_in/calculator { Calculator }
 import ./timing
 
 fn with_tool(scene: fn()) { scenarios.run(main, autostart: false, scene) }
@@ -142,4 +146,62 @@ test "a wrong command line or a missing file exits with 2" with scenarios {
     )
     expect run_command(arguments).exit_code == 2
   })
+}
+
+// Solves the problems in one run, and returns the line that follows each heading.
+fn verdicts_for(take console: FakeConsole, problems: [Text], again: Str = "%") -> List<Text> {
+  with Algebra = take console,
+      Stdin = FakeStdin.new(problems.join("\n")),
+      Stdout = FakeStdout.new(),
+      Fs, Disk, FileInfo, FileControl = FakeDisk.new() {
+    _ = solve_each(io.stdin(), Options {
+      console: none,
+      arg: [],
+      again,
+      label: none,
+      error: [],
+      pictures: false,
+    })
+
+    Stdout.out.utf8_lossy()
+      .lines()
+      .filter(line => not line.starts_with("> ") and not line.starts_with(" "))
+      .map(line => copy line)
+  }
+}
+
+table Problem | text: Str  | uses_last: Bool {
+  stale       | "y"        | false
+  doubled     | "%*2"      | true
+  saved       | "z: 1 + %" | true
+  recalled    | "z"        | false
+  constant    | "%pi"      | false
+  wide        | "10^100"   | false
+  tower       | "a/b/c"    | false
+  mistake     | "1/0"      | false
+  two         | "a; b"     | false
+}
+
+type Problems = List<Problem> where it.size <= 10
+
+const lost_line = "skipped: the last answer was lost in checking it, and this problem uses it"
+
+test "a verified formula is what the student would get by hand, whatever came before" (
+  problems: Problems,
+) {
+  var by_hand = Calculator()
+  for statement in ["y: x + 1", "x: 2"] { _ = by_hand.answer(statement) }
+  console = FakeConsole { calculator: by_hand }
+
+  var is_lost = false
+  for index, line in verdicts_for(console, problems.map(problem => copy problem.text)) {
+    problem = problems[index]
+    expect (line == lost_line) == (is_lost and problem.uses_last)
+
+    (verdict, _) = line.cut(':')
+    if verdict is "skipped" | "error" { continue }
+    answer = formula.write(by_hand.answer(problem.text))
+    if verdict == "verified" { expect line == "verified: {answer}" }
+    is_lost = verdict is "mismatch" | "changed" | "clipped"
+  }
 }

@@ -1,31 +1,6 @@
+import ./fake_console { FakeConsole, Overflow }
 import ./samples
 import ./stand_in/calculator { Calculator }
-import ./stand_in/drawing
-
-// What a console does with a line that's too long. One that clips may leave its last column unused.
-type Overflow = wraps | clips | clips_early
-
-// The stand-in, without a terminal.
-type FakeConsole {
-  calculator: Calculator = Calculator(),
-  width: Columns = 80,
-  indent: u8 = 0,
-  overflow: Overflow = :wraps,
-}
-
-FakeConsole is Algebra {
-  fn enter(edit self, statement: Str) -> Algebra.enter {
-    tree = @calculator.answer(statement) catch _ { return :complained(Picture.of("no good")) }
-    block = drawing.draw(tree)
-    room = @width - @indent - if @overflow is :clips_early { 1 } else { 0 }
-    drawn = if @overflow is :wraps { block.wrapped(room) } else { block.text() }
-    lines = drawn.lines().map(line => " ".repeat(@indent) + line.first_bytes(room))
-    :drew(Display.of(lines.join("\n")))
-  }
-
-  fn columns(self) -> Columns { @width }
-  fn resize(edit self, columns: Columns) { @width = columns }
-}
 
 with Algebra = FakeConsole {}
 
