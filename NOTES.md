@@ -4,7 +4,6 @@
 - **Which console do the students use?** SPEC.md doesn't name it, and none was at hand. The pictures follow the common style of Macsyma and REDUCE, and the prompt and other habits are options.
 - **May the tool ask extra questions, to keep rule 6 with any console?** If a console prints a prompt out of turn, and the rest only comes after the next statement is typed, that looks like a normal answer. Until some output is caught arriving early, a flagged picture may then be under the wrong problem. Asking for `%` after each flag would show it, but would add statements to the student's session, so it isn't done.
 - **May it ask extra questions, to keep rule 3 with a console that clips at a width of its own?** One that reads its width only at the start, and drops the rest of a line, gets `2^300` verified with 80 of its 91 digits. Typing a longer integer before each formula would show it. For now README.md gives a check to make by hand.
-- **Should a mismatch stop a later problem from using `%`?** After `y: x + 1`, `x: 2` and `y`, the formula `x + 1` is typed back and draws 3. So `%*2` is verified as 6, where by hand it's `(x + 1)*2`. The run could stop at a mismatch, or skip a next problem that names the last answer. For now it goes on.
 - **What counts as two readings?** Here it's two different trees, even if their values are equal. Stacked bars of one length are the usual cause.
 
 ## Rules that must always hold
@@ -14,6 +13,7 @@
 4. A picture with two possible readings is kept as drawn and flagged.
 5. An answer that wraps is asked for again in a wider window, and a piece of one is never passed off as the whole.
 6. I never get one problem's answer under another problem.
+7. `%` in my problem means the last answer that I was shown, or else the problem is skipped.
 
 ## Other rules
 - Blank lines, and lines that begin with `#`, aren't problems.
@@ -32,7 +32,9 @@
 - With `--again ''`, the problem is retyped in each wider window and once more in the last, where it has to draw the same picture both times. Any assignment in it is made each time.
 - A carriage return and the same prompt, on the prompt's own line, are never an answer, not even a blank one.
 - After the window is widened, the same prompt with nothing above it is taken to have been redrawn, and the answer is still awaited.
-- Asking again and typing back are statements like any other. They advance the console's line numbers, and after a mismatch `%` is what the formula drew.
+- Asking again and typing back are statements like any other. They advance the console's line numbers.
+- The last answer is also lost after `wrapped`, if a formula was typed back and drew something else. It's never lost after `ambiguous` or `unreadable`.
+- A problem uses the last answer if it has the `--again` text, less any terminator, with no ASCII letter, digit, `_` or `%` touching either end.
 - If the console ends, times out or prints out of turn, the run stops, since later problems may depend on earlier ones. Answers so far have been written. The console and all that it started are killed when the tool ends.
 - A picture that's nested more than 1,000 deep, or about 500 in exponents, is unreadable.
 - The stand-in refuses a power or a factorial of more than about 300,000 digits, and may refuse a power from half that size.

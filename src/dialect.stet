@@ -46,6 +46,29 @@ fn Dialect.has_terminator(self, text: Str) -> Bool {
   }
 }
 
+// Whether the text is in the statement, and not just as part of a longer name, as % is in %pi.
+pub fn mentions(statement: [u8], text: [u8]) -> Bool {
+  claim result == any at in 0..=statement.size - text.size {
+    statement[at..at + text.size] == text
+      and (at == 0 or not expr.name_chars.has(statement[at - 1]))
+      and (at + text.size == statement.size or not expr.name_chars.has(statement[at + text.size]))
+  }
+
+  for at in 0..statement.size - text.size + 1 {
+    if statement[at..at + text.size] == text
+        and not is_in_name(statement, at - 1)
+        and not is_in_name(statement, at + text.size) {
+      return true
+    }
+  }
+
+  false
+}
+
+fn is_in_name(statement: [u8], at: Int) -> Bool {
+  statement.get(at) is some(byte) and expr.name_chars.has(byte)
+}
+
 // Returns the line that's typed for a statement, without its newline. The terminator is what tells
 // its echo from an answer, so if there's none, blanks take its place.
 pub fn Dialect.line_for(self, statement: Str) -> Text {

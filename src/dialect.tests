@@ -13,6 +13,19 @@ test "a problem is one statement, with or without its terminator" {
   expect Dialect { terminator: ";;" }.statement_in("a;; b") is none
 }
 
+test mentions {
+  "%", "%"             => true
+  "2*%", "%"           => true
+  "f(%, 1)", "%"       => true
+  "%pi + %", "%"       => true
+  "%pi + a% + %%", "%" => false
+  "%1 + 1% + %_", "%"  => false
+  "rows + ws", "ws"    => true
+  "rows + ws2", "ws"   => false
+  "w", "ws"            => false
+  "xa a a", "a a"      => true
+}
+
 test "the echo and the label aren't part of the picture" {
   dialect = Dialect { label: "(d#)" }
   expect dialect.display_in("x^2;\n        2\n(d12)  x\n", "x^2").picture.rows == [" 2", "x"]

@@ -66,24 +66,53 @@ fn solve_each(take problems: io.Reader, options: Options) -> Bool {
     options.dialect().is_one_statement(statement) and options.dialect().is_one_statement(again)
   }
 
-  var all_verified = true
+  // A problem that uses the last answer is only typed if each answer that was lost has since been
+  // replaced by one that wasn't.
+  claim before solver.solve(statement, _) {
+    if options.dialect().statement_in(options.again) is some(name)
+        and dialect.mentions(statement, name) {
+      has_last_answer()
+    }
+  }
+
+  recall = options.dialect().statement_in(options.again)
+  var all_verified = true, is_last_answer_lost = false
   while problems.read_line() is some(line) {
+    invariant is_last_answer_lost or has_last_answer()
+
     problem = line.trim().utf8_lossy()
     if problem.is_empty() or problem.starts_with("#") { continue }
 
     io.write_stdout(report.heading(problem))
-    if options.dialect().statement_in(problem) is some(statement) {
-      again = options.dialect().statement_in(options.again) else statement
-      answer = solver.solve(statement, again)
-      io.write_stdout(report.describe(answer, always_draw: options.pictures))
-      if answer.verdict is not :verified(_) { all_verified = false }
-    } else {
+    statement = options.dialect().statement_in(problem) else {
       io.write_stdout("skipped: a problem has to be one statement, with no control characters\n")
       all_verified = false
+      continue
     }
+
+    if is_last_answer_lost and recall is some(name) and dialect.mentions(statement, name) {
+      io.write_stdout(
+        "skipped: the last answer was lost in checking it, and this problem uses it\n"
+      )
+      all_verified = false
+      continue
+    }
+
+    answer = solver.solve(statement, recall else statement)
+    io.write_stdout(report.describe(answer, always_draw: options.pictures))
+    if answer.verdict is not :verified(_) { all_verified = false }
+    if answer.is_drawn() { is_last_answer_lost = answer.is_lost }
   }
 
   all_verified
+}
+
+spec fn has_last_answer() -> Bool {
+  after solver.solve returned answer {
+    if answer.is_lost {
+      any solver.solve returned later { later.is_drawn() and not later.is_lost }
+    }
+  }
 }
 
 fn solve_file(file: Path?, options: Options) -> u8 {

@@ -205,3 +205,31 @@ test "a verified formula is what the student would get by hand, whatever came be
     is_lost = verdict is "mismatch" | "changed" | "clipped"
   }
 }
+
+test "a mismatch that's reported as wrapped loses the last answer too" {
+  var calculator = Calculator()
+  for statement in ["y: 1/{"x".repeat(40_000)} + z", "z: 2"] { _ = calculator.answer(statement) }
+  verdicts = verdicts_for(FakeConsole { calculator }, ["y", "%*0"])
+  expect verdicts[0].starts_with("wrapped:") and verdicts[1] == lost_line
+}
+
+test "the last answer goes by the name that --again gives it, less any terminator" {
+  verdicts = verdicts_for(FakeConsole {}, ["10^100", "ws + 1", "rows"], again: each("ws", "ws;"))
+  expect verdicts[0].starts_with("changed:") and verdicts[1..] == [lost_line, "verified: rows"]
+}
+
+test "no problem is skipped if the last answer has no name" {
+  problems: List<Text> = ["y: x + 1", "x: 2", "y", "%*2", "y"]
+  expect verdicts_for(FakeConsole {}, problems, again: "")[2..]
+    == ["mismatch: x + 1", "verified: 6", "mismatch: x + 1"]
+}
+
+test "the last answer stays lost through a blank, and is back after an unreadable one"
+    with scenarios {
+  with_tool(() => {
+    Exec.register("algebra", replying(["x", "y", "", "x = 1", "x = 2"]))
+    ended = run_command("solve --console algebra", input: "a\nb\n% + 1\nc\n% + 2")
+    expect ended.exit_code == 1 and ended.stdout.count(lost_line) == 1
+    expect Exec.stdin_of(0) == "a;\nx;\nb;\nc;\n% + 2;\n"
+  })
+}

@@ -11,7 +11,11 @@ pub data Answer {
   verdict: Verdict,
   columns: Columns = window.first_columns,
   was_widened: Bool = false,
+  // Checking it has left something else as the console's last answer, or may have.
+  is_lost: Bool = false,
 }
+
+pub fn Answer.is_drawn(self) -> Bool { @verdict is not :complaint | :silence }
 
 pub type Verdict =
   | verified(formula: Text)
@@ -122,6 +126,20 @@ pub fn solve(statement: Str, again: Str = "%") -> Answer {
     }
   }
 
+  // Unless the answer is marked as lost, it's the last thing that the console drew.
+  claim if succeeds and not result.is_lost {
+    result.verdict is :complaint or last_drew(result.picture)
+  }
+
+  // It's lost after a mismatch or a change, and otherwise only if it was typed back in vain.
+  claim if succeeds {
+    match result.verdict {
+      :unverified(_, _) | :changed(_) => result.is_lost
+      :ambiguous(_, _) | :unreadable | :complaint | :silence => not result.is_lost
+      :verified(_) | :too_wide => result.is_lost == not last_drew(result.picture)
+    }
+  }
+
   // It gives up just when the console is lost.
   claim fails
     == (Algebra.resize failed _
@@ -168,7 +186,7 @@ pub fn solve(statement: Str, again: Str = "%") -> Answer {
     was_widened = true
     display = match ask(again) {
       :drawing(redrawn) if window.could_be_same_answer(display, narrow, redrawn.picture) => redrawn
-      other => return Answer { picture, verdict: :changed(other.picture()), columns, was_widened }
+      other => return changed(picture, other, columns)
     }
   }
 
@@ -177,22 +195,28 @@ pub fn solve(statement: Str, again: Str = "%") -> Answer {
   if was_widened and again == statement {
     match ask(again) {
       :drawing(redrawn) if redrawn.picture == display.picture => {}
-      other => return Answer {
-        picture: first,
-        verdict: :changed(other.picture()),
-        columns,
-        was_widened,
-      }
+      other => return changed(first, other, columns)
     }
   }
 
-  verdict = if window.may_have_wrapped(display, columns) {
-    judge_at_widest(display)
+  var verdict: Verdict = if window.is_at_edge(display, columns) {
+    :too_wide
   } else {
     judge(display.picture)
   }
 
-  Answer { picture: display.picture, verdict, columns, was_widened }
+  is_lost = verdict is :unverified(_, _)
+
+  // No wider window can show whether such a picture is whole, so only a verified formula is given.
+  if window.may_have_wrapped(display, columns) and verdict is not :verified(_) {
+    verdict = :too_wide
+  }
+
+  Answer { picture: display.picture, verdict, columns, was_widened, is_lost }
+}
+
+fn changed(take picture: Picture, other: Reply, columns: Columns) -> Answer {
+  Answer { picture, verdict: :changed(other.picture()), columns, was_widened: true, is_lost: true }
 }
 
 spec fn has_room_to_spare(drawn: Display, columns: Int) -> Bool {
@@ -210,10 +234,8 @@ spec fn next_answer() -> Algebra.enter? {
   Algebra.enter.calls.get(Algebra.resize.calls.size + 1)?.result
 }
 
-// No wider window can show whether this picture is whole, so only a verified formula is given.
-fn judge_at_widest(display: Display) -> Verdict {
-  if window.is_at_edge(display, window.max_columns) { return :too_wide }
-  if judge(display.picture) is :verified(text) { :verified(text) } else { :too_wide }
+spec fn last_drew(picture: Picture) -> Bool {
+  last Algebra.enter returned :drew(drawn) and drawn.picture == picture
 }
 
 fn judge(picture: Picture) -> Verdict {
@@ -228,10 +250,7 @@ fn judge(picture: Picture) -> Verdict {
 }
 
 fn type_back(text: Str, picture: Picture) -> Verdict {
-  claim if succeeds {
-    (result is :verified(_))
-      == (last Algebra.enter returned :drew(redrawn) and redrawn.picture == picture)
-  }
+  claim if succeeds { (result is :verified(_)) == last_drew(picture) }
 
   match ask(text) {
     :drawing(redrawn) if redrawn.picture == picture => :verified(text)
