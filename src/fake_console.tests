@@ -13,6 +13,7 @@ pub data FakeConsole {
   width: Columns = 80,
   indent: u8 = 0,
   overflow: Overflow = :wraps,
+  own_width: Int? = none,  // It drops what goes past this column, whatever the window's width.
 }
 
 pub FakeConsole is Algebra {
@@ -22,7 +23,7 @@ pub FakeConsole is Algebra {
     room = @width - @indent - if @overflow is :clips_early { 1 } else { 0 }
     drawn = if @overflow is :wraps { block.wrapped(room) } else { block.text() }
     lines = drawn.lines().map(line => " ".repeat(@indent) + line.first_bytes(room))
-    :drew(Display.of(lines.join("\n")))
+    :drew(Display.of(lines.map(line => line.first_bytes(@own_width else line.size)).join("\n")))
   }
 
   fn columns(self) -> Columns { @width }

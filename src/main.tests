@@ -2,8 +2,9 @@
 import exec { Script, ScriptStep }
 import system { FakeDisk, FakeStdin, FakeStdout }
 import server/scenarios { CommandResult, run_command }
-import ./fake_console { FakeConsole }
+import ./fake_console { FakeConsole, Overflow }
 import ./formula
+import ./samples
 import ./stand_in/calculator { Calculator }
 import ./timing
 
@@ -186,6 +187,9 @@ type Problems = List<Problem> where it.size <= 10
 
 const lost_line = "skipped: the last answer was lost in checking it, and this problem uses it"
 
+const clipped_line =
+  "clipped: the console cuts its lines short, so this may be only part of the answer"
+
 test "a verified formula is what the student would get by hand, whatever came before" (
   problems: Problems,
 ) {
@@ -232,4 +236,38 @@ test "the last answer stays lost through a blank, and is back after an unreadabl
     expect ended.exit_code == 1 and ended.stdout.count(lost_line) == 1
     expect Exec.stdin_of(0) == "a;\nx;\nb;\nc;\n% + 2;\n"
   })
+}
+
+type OwnWidth = Int where 9 <= it <= 200
+type Indent = u8 where it <= 8
+type Trees = List<samples.Steps> where it.size <= 4
+
+test "part of an answer is never verified as the whole, wherever the console cuts it" (
+  trees: Trees,
+  own_width: OwnWidth,
+  indent: Indent,
+  overflow: Overflow,
+) {
+  problems = trees.map(steps => formula.write(samples.tree_of(steps))) + ["2^300", "2^1000"]
+  var by_hand = Calculator()
+  for index, line in verdicts_for(FakeConsole { own_width, indent, overflow }, problems) {
+    if line.strip_prefix("verified: ") is some(text) {
+      expect text == formula.write(by_hand.answer(problems[index]))
+    }
+  }
+}
+
+test "a picture is clipped just if it has ink in the last four columns that the console shows" {
+  set_time_limit(120s)
+  own_width = each(13, 60, 77, 78, 80, 81, 100, 318, 320, 700)
+  indent: u8 = each(0, 5)
+  var problems = List<Text>(), expected = List<Text>()
+  for spare in each([5, 4, 3, 4, 0, -1, 4], [-9, 3, 4, 1]) {
+    digits = "1".repeat(own_width - indent - spare)
+    problems.push(digits)
+    expected.push(if spare >= 4 { "verified: {digits}" } else { clipped_line })
+  }
+
+  console = FakeConsole { own_width, indent, overflow: :clips }
+  expect verdicts_for(console, problems) == expected
 }
