@@ -1,9 +1,9 @@
 # Notes
 
 ## Open questions
+- **Is a cut one column before the window's edge the window's, or the console's own?** Only a wider window could tell. It's taken to be the window's, so a console that cuts at 79 gets a picture of 76 columns verified until the window has grown. Three blank columns still show that the picture is whole.
 - **Which console do the students use?** SPEC.md doesn't name it, and none was at hand. The pictures follow the common style of Macsyma and REDUCE, and the prompt and other habits are options.
 - **May the tool ask extra questions, to keep rule 6 with any console?** If a console prints a prompt out of turn, and the rest only comes after the next statement is typed, that looks like a normal answer. Until some output is caught arriving early, a flagged picture may then be under the wrong problem. Asking for `%` after each flag would show it, but would add statements to the student's session, so it isn't done.
-- **May it ask extra questions, to keep rule 3 with a console that clips at a width of its own?** One that reads its width only at the start, and drops the rest of a line, gets `2^300` verified with 80 of its 91 digits. Typing a longer integer before each formula would show it. For now README.md gives a check to make by hand.
 - **What counts as two readings?** Here it's two different trees, even if their values are equal. Stacked bars of one length are the usual cause.
 
 ## Rules that must always hold
@@ -11,7 +11,7 @@
 2. Parentheses preserve the drawn grouping.
 3. Long integers keep every digit.
 4. A picture with two possible readings is kept as drawn and flagged.
-5. An answer that wraps is asked for again in a wider window, and a piece of one is never passed off as the whole.
+5. An answer that wraps is asked for again in a wider window. A part of an answer is never verified as the whole, whether the window or the console cut it.
 6. I never get one problem's answer under another problem.
 7. `%` in my problem means the last answer that I was shown, or else the problem is skipped.
 
@@ -32,8 +32,10 @@
 - With `--again ''`, the problem is retyped in each wider window and once more in the last, where it has to draw the same picture both times. Any assignment in it is made each time.
 - A carriage return and the same prompt, on the prompt's own line, are never an answer, not even a blank one.
 - After the window is widened, the same prompt with nothing above it is taken to have been redrawn, and the answer is still awaited.
-- Asking again and typing back are statements like any other. They advance the console's line numbers.
-- The last answer is also lost after `wrapped`, if a formula was typed back and drew something else. It's never lost after `ambiguous` or `unreadable`.
+- A picture that would be `verified` or a `mismatch` is `clipped` if it has ink, counting its label and indent, in the last four columns of a console that's seen to cut its lines. A cut at the window's edge, or one column before it, doesn't count.
+- To see a cut, an integer of at least 79 nines is typed after a formula, and then the formula again. That's done for the first formula, and then only for a picture that comes near the end of what's been measured. It changes no variable, and never widens the window.
+- Asking again, typing back and measuring are statements like any other. They advance the console's line numbers.
+- The last answer is also lost after `wrapped` or `verified`, if the formula drew something else when it was last typed, as `%` does after measuring. It's never lost after `ambiguous` or `unreadable`.
 - A problem uses the last answer if it has the `--again` text, less any terminator, with no ASCII letter, digit, `_` or `%` touching either end.
 - If the console ends, times out or prints out of turn, the run stops, since later problems may depend on earlier ones. Answers so far have been written. The console and all that it started are killed when the tool ends.
 - A picture that's nested more than 1,000 deep, or about 500 in exponents, is unreadable.

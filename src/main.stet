@@ -5,6 +5,7 @@ import system
 import ./algebra { Algebra, Loss }
 import ./dialect { Dialect }
 import ./report
+import ./ruler { Ruler }
 import ./session { NotStarted, Session }
 import ./solver
 import ./stand_in/console
@@ -55,7 +56,7 @@ const exit_console: u8 = 3
 fn solve_each(take problems: io.Reader, options: Options) -> Bool {
   // An answer is reported under the problem that it was solved for.
   claim before report.describe(answer, _) {
-    last solver.solve(statement, _) returned solved
+    last solver.solve(statement) returned solved
       and solved == answer
       and last report.heading(problem) returned _
       and options.dialect().statement_in(problem) == statement
@@ -76,7 +77,7 @@ fn solve_each(take problems: io.Reader, options: Options) -> Bool {
   }
 
   recall = options.dialect().statement_in(options.again)
-  var all_verified = true, is_last_answer_lost = false
+  var all_verified = true, is_last_answer_lost = false, ruler = Ruler()
   while problems.read_line() is some(line) {
     invariant is_last_answer_lost or has_last_answer()
 
@@ -98,7 +99,7 @@ fn solve_each(take problems: io.Reader, options: Options) -> Bool {
       continue
     }
 
-    answer = solver.solve(statement, recall else statement)
+    answer = solver.solve(statement, recall else statement, edit ruler)
     io.write_stdout(report.describe(answer, always_draw: options.pictures))
     if answer.verdict is not :verified(_) { all_verified = false }
     if answer.is_drawn() { is_last_answer_lost = answer.is_lost }

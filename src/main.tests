@@ -23,6 +23,9 @@ test "the stand-in answers each statement, and carries on after a mistake" with 
   })
 }
 
+// What a console draws when it's measured, after the first formula is typed back.
+const nines: Text = "9".repeat(79)
+
 // A console that gives these replies and then ends.
 fn replying(replies: [Str]) -> Script {
   var steps: List<ScriptStep> = [:stdout("1: ")]
@@ -34,7 +37,16 @@ fn replying(replies: [Str]) -> Script {
 test "each verdict is reported, and a flagged picture is kept as drawn" with scenarios {
   with_tool(() => {
     Exec.register("algebra", replying([
-      " 2\nx", " 2\nx", "x y", "y x", "a\n-\nb\n-\nc", "verified: x", "***** no", "",
+      " 2\nx",
+      " 2\nx",
+      nines,
+      " 2\nx",
+      "x y",
+      "y x",
+      "a\n-\nb\n-\nc",
+      "verified: x",
+      "***** no",
+      "",
     ]))
     problems = "# Homework\none;\n\ntwo\nthree\nfour\nfive\nsix\nseven; eight"
     ended = run_command("solve --console algebra", input: problems)
@@ -79,7 +91,7 @@ test "a picture with more than two readings isn't said to be one of just two" wi
 
 test "it exits with 0 if every answer is verified" with scenarios {
   with_tool(() => {
-    Exec.register("algebra", replying([" 2\nx", " 2\nx"]))
+    Exec.register("algebra", replying([" 2\nx", " 2\nx", nines, " 2\nx"]))
     expect run_command("solve --console algebra --pictures", input: "x*x")
       == CommandResult { stdout: "> x*x\nverified: x^2\n  |  2\n  | x\n" }
   })
@@ -87,7 +99,7 @@ test "it exits with 0 if every answer is verified" with scenarios {
 
 test "earlier answers are kept when the console ends" with scenarios {
   with_tool(() => {
-    Exec.register("algebra", replying(["x", "x"]))
+    Exec.register("algebra", replying(["x", "x", nines, "x"]))
     expect run_command("solve --console algebra", input: "x\ny\nz") == CommandResult {
       exit_code: 3,
       stdout: "> x\nverified: x\n> y\n",
@@ -100,10 +112,11 @@ test "a wrapped answer is recalled with one terminator, even if --again has its 
     with scenarios {
   with_tool(() => {
     digits = "7".repeat(100)
-    Exec.register("algebra", replying([digits[..80], digits, digits]))
+    integer = "9".repeat(280)
+    Exec.register("algebra", replying([digits[..80], digits, digits, integer, digits]))
     expect run_command("solve --console algebra --again 'ws;'", input: "n")
       == CommandResult { stdout: "> n\nverified: {digits}\n  (window widened to 320 columns)\n" }
-    expect Exec.stdin_of(0) == "n;\nws;\n{digits};\n"
+    expect Exec.stdin_of(0) == "n;\nws;\n{digits};\n{integer};\n{digits};\n"
   })
 }
 
@@ -125,7 +138,7 @@ test "an answer that comes too late isn't given to the next problem" (pieces: ti
     output = "20\n3: "
     late = each(0..output.size)
     var steps: List<ScriptStep> = [:stdout("1: ")]
-    for reply in ["10\n2: ", "10\n2: ", output[..late]] {
+    for reply in ["10\n2: ", "10\n2: ", "{nines}\n2: ", "10\n2: ", output[..late]] {
       steps.append([ScriptStep.read_until("\n")] + timing.in_pieces(reply, pieces))
     }
 
@@ -231,10 +244,10 @@ test "no problem is skipped if the last answer has no name" {
 test "the last answer stays lost through a blank, and is back after an unreadable one"
     with scenarios {
   with_tool(() => {
-    Exec.register("algebra", replying(["x", "y", "", "x = 1", "x = 2"]))
+    Exec.register("algebra", replying(["x", "y", nines, "y", "", "x = 1", "x = 2"]))
     ended = run_command("solve --console algebra", input: "a\nb\n% + 1\nc\n% + 2")
     expect ended.exit_code == 1 and ended.stdout.count(lost_line) == 1
-    expect Exec.stdin_of(0) == "a;\nx;\nb;\nc;\n% + 2;\n"
+    expect Exec.stdin_of(0) == "a;\nx;\n{nines};\nx;\nb;\nc;\n% + 2;\n"
   })
 }
 

@@ -37,6 +37,7 @@ fn headline(verdict: Verdict) -> Text {
     :ambiguous(one, other) => "ambiguous: its readings include {one} and {other}"
     :unreadable => "unreadable: no formula fits this picture"
     :too_wide => "wrapped: even the widest window may not hold this picture"
+    :clipped => "clipped: the console cuts its lines short, so this may be only part of the answer"
     :changed(_) => "changed: the wider window got a different answer (see --again)"
     :complaint => "error: the console complained"
     :silence => "blank: the console drew nothing"

@@ -4,6 +4,7 @@ import ./formula
 import ./meaning
 import ./picture { Display, Picture }
 import ./reader
+import ./ruler { Ruler, has_lost_its_end }
 import ./window { Columns }
 
 pub data Answer {
@@ -23,18 +24,19 @@ pub type Verdict =
   | ambiguous(one: Text, other: Text)
   | unreadable
   | too_wide
+  | clipped
   | changed(redrawn: Picture)
   | complaint
   | silence
 
 // `again` is the statement that redraws the last answer. Entering the problem a second time would
 // repeat its work, and any assignment in it, so that's only for a console that has no other way.
-pub fn solve(statement: Str, again: Str = "%") -> Answer {
+pub fn solve(statement: Str, again: Str, edit ruler: Ruler) -> Answer {
   // A verified formula was typed after the problem, and the console drew the same picture from it.
   claim if succeeds and result.verdict is :verified(text) {
-    Algebra.enter.calls.size >= 2
-      and last Algebra.enter(typed) returned :drew(redrawn)
-      and typed == text
+    Algebra.enter.calls.get(times_asked(statement, again)) is some(call)
+      and call.args.statement == text
+      and call.result is some(:drew(redrawn))
       and redrawn.picture == result.picture
   }
 
@@ -67,6 +69,32 @@ pub fn solve(statement: Str, again: Str = "%") -> Answer {
         or (result.columns == 65_535 and result.verdict is :verified(_)))
   }
 
+  // It also has to leave four columns empty of those that the console was measured to show, unless
+  // that's up to the window's edge. A picture is only called clipped if the console was seen to cut
+  // a line short of that edge, and within four columns of the picture's end.
+  claim if succeeds and result.verdict is :verified(_) | :unverified(_, _) | :clipped {
+    latest_answer() is some(:drew(drawn))
+      and if result.verdict is :clipped {
+        ruler.cut_in == result.columns
+          and ruler.shown < drawn.reach + 4
+          and ruler.shown < result.columns - 1
+      } else {
+        drawn.reach + 4 <= ruler.shown or ruler.shown >= result.columns - 1
+      }
+  }
+
+  // A measurement only comes from what the console did with a long integer.
+  claim if succeeds {
+    ruler == old ruler
+      or any Algebra.enter(typed) returned reply {
+        if reply is :drew(drawn) and has_lost_its_end(typed, drawn.picture) {
+          ruler.shown == drawn.reach and ruler.cut_in == result.columns
+        } else {
+          ruler.shown == typed.size and ruler.cut_in is none
+        }
+      }
+  }
+
   // If the problem had to be retyped, it gets a formula only if it drew the same picture twice
   // running.
   claim if succeeds and result.verdict is :verified(_) | :unverified(_, _) {
@@ -76,7 +104,7 @@ pub fn solve(statement: Str, again: Str = "%") -> Answer {
   }
 
   // A picture that was drawn with room to spare gets the verdict that its readings call for: a
-  // formula if it has one, and a flag if it has two.
+  // formula if it has one, unless it's clipped, and a flag if it has two.
   claim if succeeds and latest_answer() is some(:drew(drawn)) {
     if result.verdict is not :changed(_) and has_room_to_spare(drawn, result.columns) {
       result.picture == drawn.picture
@@ -84,7 +112,7 @@ pub fn solve(statement: Str, again: Str = "%") -> Answer {
           result.verdict == :silence
         } else {
           match reader.read_picture(drawn.picture) {
-            :clear(_) => result.verdict is :verified(_) | :unverified(_, _)
+            :clear(_) => result.verdict is :verified(_) | :unverified(_, _) | :clipped
             :ambiguous(one, other) => result.verdict is :ambiguous(first, second)
               and meaning.of_text(first) == meaning.shape_of(one)
               and meaning.of_text(second) == meaning.shape_of(other)
@@ -98,8 +126,7 @@ pub fn solve(statement: Str, again: Str = "%") -> Answer {
   // back.
   claim if succeeds and reader.read_picture(result.picture) is :ambiguous(_, _) {
     result.verdict is not :verified(_) | :unverified(_, _)
-      and Algebra.enter.calls.size
-        <= Algebra.resize.calls.size + if result.was_widened and again == statement { 2 } else { 1 }
+      and Algebra.enter.calls.size <= times_asked(statement, again)
   }
 
   // Each other flag has its cause in what the console did.
@@ -107,8 +134,10 @@ pub fn solve(statement: Str, again: Str = "%") -> Answer {
     match result.verdict {
       :complaint => Algebra.enter.calls.size == 1 and latest_answer() == :complained(result.picture)
       :too_wide => result.columns == 65_535
-      :unverified(text, other) => last Algebra.enter(typed) returned reply
-        and typed == text
+      :unverified(text, other) => Algebra.enter.calls.get(times_asked(statement, again))
+          is some(call)
+        and call.args.statement == text
+        and call.result is some(reply)
         and (reply == :complained(other)
           or (reply is :drew(drawn) and drawn.picture == other and other != result.picture))
       :changed(other) => result.was_widened
@@ -131,10 +160,10 @@ pub fn solve(statement: Str, again: Str = "%") -> Answer {
     result.verdict is :complaint or last_drew(result.picture)
   }
 
-  // It's lost after a mismatch or a change, and otherwise only if it was typed back in vain.
+  // It's lost after a mismatch, a change or a cut, and otherwise only if it was typed back in vain.
   claim if succeeds {
     match result.verdict {
-      :unverified(_, _) | :changed(_) => result.is_lost
+      :unverified(_, _) | :changed(_) | :clipped => result.is_lost
       :ambiguous(_, _) | :unreadable | :complaint | :silence => not result.is_lost
       :verified(_) | :too_wide => result.is_lost == not last_drew(result.picture)
     }
@@ -154,6 +183,13 @@ pub fn solve(statement: Str, again: Str = "%") -> Answer {
       typed == again
     } else if Algebra.enter.calls.size == Algebra.resize.calls.size + 1 {
       if Algebra.resize.calls.size > 0 and again == statement { typed == statement }
+    }
+  }
+
+  // Once the formula has been typed back, nothing is typed but an integer and that formula.
+  claim before Algebra.enter(typed) {
+    if Algebra.enter.calls.get(times_asked(statement, again)) is some(typed_back) {
+      typed == typed_back.args.statement or every byte in typed.bytes { byte == '9' }
     }
   }
 
@@ -205,11 +241,22 @@ pub fn solve(statement: Str, again: Str = "%") -> Answer {
     judge(display.picture)
   }
 
-  is_lost = verdict is :unverified(_, _)
+  var is_lost = verdict is :unverified(_, _)
 
   // No wider window can show whether such a picture is whole, so only a verified formula is given.
   if window.may_have_wrapped(display, columns) and verdict is not :verified(_) {
     verdict = :too_wide
+  }
+
+  if verdict is :verified(text) | :unverified(text, _) {
+    // The integer takes the place of the last answer, so the formula is typed again after it. It
+    // can't go first, since a formula may name the last answer.
+    if ruler.integer_for(display.reach, columns) is some(integer) {
+      ruler.measure(integer, ask(integer).display(), columns)
+      if type_back(text, display.picture) is not :verified(_) { is_lost = true }
+    }
+
+    if ruler.is_short_for(display.reach, columns) { (verdict, is_lost) = (:clipped, true) }
   }
 
   Answer { picture: display.picture, verdict, columns, was_widened, is_lost }
@@ -232,6 +279,12 @@ spec fn latest_answer() -> Algebra.enter? {
 // Its reply to the statement after that one.
 spec fn next_answer() -> Algebra.enter? {
   Algebra.enter.calls.get(Algebra.resize.calls.size + 1)?.result
+}
+
+// How many statements come before the formula is typed back.
+spec fn times_asked(statement: Str, again: Str) -> Int {
+  Algebra.resize.calls.size
+    + if Algebra.resize.calls.size > 0 and again == statement { 2 } else { 1 }
 }
 
 spec fn last_drew(picture: Picture) -> Bool {
@@ -265,6 +318,10 @@ fn Reply.picture(self) -> Picture {
     :drawing(display) => display.picture
     :complaint(message) => message
   }
+}
+
+fn Reply.display(self) -> Display? {
+  if self is :drawing(display) { display } else { none }
 }
 
 fn ask(statement: Str) -> Reply {

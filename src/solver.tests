@@ -4,58 +4,65 @@ import ./stand_in/calculator { Calculator }
 
 with Algebra = FakeConsole {}
 
+// Solves a problem with nothing measured yet.
+fn solve_alone(statement: Str, again: Str = "%") -> Answer {
+  var ruler = Ruler()
+  solve(statement, again, edit ruler)
+}
+
 fn typed() -> List<Text> { Algebra.enter.calls.map(call => call.args.statement) }
 
 test "a formula is typed back before it's verified" {
-  expect solve("1/2 + 1/3") == Answer { picture: Picture.of("5\n-\n6"), verdict: :verified("5/6") }
-  expect typed() == ["1/2 + 1/3", "5/6"]
+  expect solve_alone("1/2 + 1/3")
+    == Answer { picture: Picture.of("5\n-\n6"), verdict: :verified("5/6") }
+  expect typed() == ["1/2 + 1/3", "5/6", "9".repeat(79), "5/6"]
 }
 
 test "a formula that draws another picture isn't verified" {
-  _ = solve("y: x + 1")
-  _ = solve("x: 2")
-  expect solve("y").verdict == :unverified("x + 1", Picture.of("3"))
+  _ = solve_alone("y: x + 1")
+  _ = solve_alone("x: 2")
+  expect solve_alone("y").verdict == :unverified("x + 1", Picture.of("3"))
 }
 
 test "an ambiguous picture is kept, and nothing is typed back" {
-  expect solve("a/b/c")
+  expect solve_alone("a/b/c")
     == Answer { picture: Picture.of("a\n-\nb\n-\nc"), verdict: :ambiguous("a/(b/c)", "(a/b)/c") }
   expect typed() == ["a/b/c"]
 }
 
 test "an ambiguous picture is flagged once it has been drawn whole" {
   name = "a".repeat(100)
-  answer = solve("{name}/b/c")
+  answer = solve_alone("{name}/b/c")
   expect answer.verdict == :ambiguous("{name}/(b/c)", "({name}/b)/c") and answer.columns == 320
   expect typed() == ["{name}/b/c", "%"]
 }
 
 test "a minus that's lost in a bar doesn't get a formula verified" {
   Algebra.enter.answer_next(:drew(Display.of(" a\n--\n b")))
-  expect solve("-a/b").verdict == :unverified("a/b", Picture.of("a\n-\nb"))
+  expect solve_alone("-a/b").verdict == :unverified("a/b", Picture.of("a\n-\nb"))
 }
 
 test "a formula that the console rejects isn't verified" {
   Algebra.enter.answer_next(:drew(Display.of("x")))
   Algebra.enter.answer_next(:complained(Picture.of("x")))
-  expect solve("x").verdict == :unverified("x", Picture.of("x"))
+  expect solve_alone("x").verdict == :unverified("x", Picture.of("x"))
 }
 
 test "a complaint isn't read as a product of its words" {
-  expect solve("1/0") == Answer { picture: Picture.of("no good"), verdict: :complaint }
+  expect solve_alone("1/0") == Answer { picture: Picture.of("no good"), verdict: :complaint }
 }
 
 test "silence and strange pictures are reported" {
   Algebra.enter.answer_next(:drew(Display.of("")))
-  expect solve("x").verdict == :silence
+  expect solve_alone("x").verdict == :silence
   Algebra.enter.answer_next(:drew(Display.of("x = 1")))
-  expect solve("x").verdict == :unreadable
+  expect solve_alone("x").verdict == :unreadable
 }
 
 test "nothing is verified by a console that's gone" {
   Algebra.enter.answer_next(:drew(Display.of("x")))
   Algebra.enter.answer_next(each(:lost(:ended), :timed_out, :malformed))
-  expect solve("x") fails Loss(_)
+  expect solve_alone("x") fails Loss(_)
 }
 
 type Indent = u8 where it <= 40
@@ -69,38 +76,38 @@ test "whatever the stand-in draws is verified as its own answer, or flagged" (
   problem = formula.write(samples.tree_of(steps))
   var reference = Calculator()
   expected = reference.answer(problem) catch _ { return }
-  verdict = solve(problem).verdict
+  verdict = solve_alone(problem).verdict
   expect verdict is :ambiguous(_, _) or verdict == :verified(formula.write(expected))
 }
 
 test "a wrapped answer is recalled in a wider window, so an assignment isn't made twice" {
-  _ = solve("n: 1")
-  answer = solve("n: n*10^400")
+  _ = solve_alone("n: 1")
+  answer = solve_alone("n: n*10^400")
   expect answer.verdict == :verified("1" + "0".repeat(400)) and answer.columns == 1280
-  expect typed()[2..5] == ["n: n*10^400", "%", "%"]
+  expect typed()[4..7] == ["n: n*10^400", "%", "%"]
 }
 
 test "every digit is kept, on either side of a window's edge" {
   digits = "1234567890".repeat(33).first_bytes(each(80, 320) + each(-5..5))
   problem = each("{digits}", "{digits}/x", "x^{digits}", "{digits} - x", "matrix([{digits}, x])")
-  expect solve(problem).verdict == :verified(problem)
+  expect solve_alone(problem).verdict == :verified(problem)
 }
 
 test "an answer is whole, wherever a console clips it" {
   (Algebra.indent, Algebra.overflow) = (each(0, 4), each(:clips, :clips_early))
   name = "x".repeat(each(68..82))
   problem = each("{name} + y", "{name}*y^2", "1/{name} - y", "matrix([{name}, y])")
-  expect solve(problem).verdict == :verified(problem)
+  expect solve_alone(problem).verdict == :verified(problem)
 }
 
 test "another answer isn't taken for the one that wrapped" {
-  answer = solve("10^100", again: each("ws", "1/0", "10^101"))
+  answer = solve_alone("10^100", again: each("ws", "1/0", "10^101"))
   expect answer.verdict is :changed(_) and answer.picture.text().count("0") == 100
 }
 
 test "a retyped problem's second answer isn't taken for the rest of its first" {
-  _ = solve("10^75")
-  answer = solve("%*10", again: "%*10")
+  _ = solve_alone("10^75")
+  answer = solve_alone("%*10", again: "%*10")
   expect answer.verdict is :changed(_) and answer.picture.text() == "1" + "0".repeat(76)
 }
 
@@ -116,7 +123,7 @@ test "a formula is the problem's own answer, even if asking again would change t
   _ = Algebra.calculator.answer(start)
 
   is_retyped = each(true, false)
-  verdict = solve(problem, again: if is_retyped { problem } else { "%" }).verdict
+  verdict = solve_alone(problem, again: if is_retyped { problem } else { "%" }).verdict
   if verdict is :changed(_) {
     expect is_retyped and step != "n"
   } else {
@@ -125,30 +132,30 @@ test "a formula is the problem's own answer, even if asking again would change t
 }
 
 test "the widest window is used nearly to its edge, and what overflows it is kept as drawn" {
-  expect solve("1/" + "x".repeat(65_531)).verdict is :verified(_)
-  expect solve("1/" + "x".repeat(65_532)).verdict == :too_wide
-  answer = solve("1/" + "x".repeat(65_536))
+  expect solve_alone("1/" + "x".repeat(65_531)).verdict is :verified(_)
+  expect solve_alone("1/" + "x".repeat(65_532)).verdict == :too_wide
+  answer = solve_alone("1/" + "x".repeat(65_536))
   expect answer.verdict == :too_wide and answer.picture.text().count("x") == 65_536
 }
 
 test "a tall picture that fills most of the widest window gets a formula only if it's verified" {
   name = "x".repeat(40_000)
-  _ = solve("y: 1/{name} + z")
-  _ = solve("z: 2")
-  answer = solve(each("y", "{name}/b/c"))
+  _ = solve_alone("y: 1/{name} + z")
+  _ = solve_alone("z: 2")
+  answer = solve_alone(each("y", "{name}/b/c"))
   expect answer.verdict == :too_wide and answer.picture.text().contains(name)
 }
 
 test "an answer that even the widest window clips at a blank gets no formula" {
   Algebra.overflow = :clips
-  expect solve("1/" + "x".repeat(65_534) + " + y").verdict == :too_wide
+  expect solve_alone("1/" + "x".repeat(65_534) + " + y").verdict == :too_wide
 }
 
 test "a console that ignores its window's size gets no formula" {
   wrapped = Display.of("1".repeat(80) + "\n234")
   Algebra.enter.answer_next(:drew(wrapped))
   Algebra.enter.answer_next(:drew(wrapped))
-  expect solve("x")
+  expect solve_alone("x")
     == Answer { picture: wrapped.picture, verdict: :unreadable, columns: 320, was_widened: true }
 }
 
@@ -184,14 +191,72 @@ test "a console that's one answer behind never gets another problem's formula ve
   statements_in_step: Count,
   stray: Problem,
 ) {
-  var source = FakeConsole {}
+  var source = FakeConsole {}, ruler = Ruler()
   owed = source.enter(stray.text)
   with Algebra = LateConsole { console: FakeConsole {}, statements_in_step, owed } {
     for problem in problems {
-      if solve(problem.text).verdict is :verified(text) {
+      if solve(problem.text, "%", edit ruler).verdict is :verified(text) {
         var reference = Calculator()
         expect text == formula.write(reference.answer(problem.text))
       }
     }
   }
+}
+
+test "a console that wraps at the window's edge and cuts before it is caught" {
+  (Algebra.own_width, Algebra.indent) = (60, 8)
+  expect solve_alone("10^47").verdict is :verified(_)
+  expect solve_alone("10^48").verdict == :clipped
+}
+
+test "a mismatch that may be cut is clipped, and a picture with no formula is left as it was" {
+  for statement in ["y: alpha + x + gamma", "x: 2"] { _ = Algebra.calculator.answer(statement) }
+  Algebra.own_width = 9
+  expect solve_alone("y")
+    == Answer { picture: Picture.of("alpha + x"), verdict: :clipped, is_lost: true }
+  for problem in ["1/abcdefghi/c", "f(abcdefghi)"] {
+    answer = solve_alone(problem)
+    expect answer.verdict is :ambiguous(_, _) | :unreadable and not answer.is_lost
+    expect typed().last() == problem
+  }
+}
+
+test "a console that cuts only at the window's edge is used up to its last four columns" {
+  (Algebra.indent, Algebra.overflow) = (each(0, 4), each(Overflow.all))
+  var ruler = Ruler()
+  for columns in [80, 320, 1280] {
+    digits = "1".repeat(columns - 4 - Algebra.indent)
+    answer = solve(digits, "%", edit ruler)
+    expect answer.verdict == :verified(digits) and answer.columns == columns
+  }
+}
+
+test "a console that refuses a long integer isn't taken to cut its lines" {
+  Algebra.enter.answer_next(:drew(Display.of("x")))
+  Algebra.enter.answer_next(:drew(Display.of("x")))
+  Algebra.enter.answer_next(:complained(Picture.of("999 is the most")))
+  expect solve_alone("x") == Answer { picture: Picture.of("x"), verdict: :verified("x") }
+}
+
+test "an answer is lost if its formula doesn't bring it back after measuring" {
+  expect solve_alone("%")
+    == Answer { picture: Picture.of("%"), verdict: :verified("%"), is_lost: true }
+}
+
+test "a cut is measured again once the console draws past it, or its window has grown" {
+  var ruler = Ruler()
+  Algebra.own_width = 40
+  expect solve("10^39", "%", edit ruler).verdict == :clipped
+  Algebra.own_width = 78
+  expect solve("10^50", "%", edit ruler).verdict is :verified(_)
+  expect solve("10^75", "%", edit ruler).verdict == :clipped
+  Algebra.own_width = 318
+  expect solve("10^76", "%", edit ruler).verdict is :verified(_)
+}
+
+test "a long run is measured only a few times, however its answers grow" {
+  Algebra.own_width = each(none, 13, 200)
+  var ruler = Ruler()
+  for size in 1..400 { _ = solve("x".repeat(size), "%", edit ruler) }
+  expect typed().count(statement => statement.starts_with("9")) <= 4
 }

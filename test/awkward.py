@@ -103,7 +103,7 @@ while True:
     line = input("1: ")
     if sys.argv[1] == "echo":
         print(line)
-    print({"clear(x)": "", "h": "h\n-\n2\n", "h/2": "h\n-\n2\n", "7": "7\n"}[line.strip()], end="")
+    print({"clear(x)": "", "h": "h\n-\n2\n", "h/2": "h\n-\n2\n", "7": "7\n"}.get(line.strip(), line + "\n"), end="")
 """
     expected = "> clear(x)\nblank: the console drew nothing\n> h\nverified: h/2\n> 7\nverified: 7\n"
     for habit in ("echo", "quiet"):
