@@ -2,9 +2,6 @@
 
 ## Open questions
 - **Is a cut one column before the window's edge the window's, or the console's own?** Only a wider window could tell. It's taken to be the window's, so a console that cuts at 79 gets a picture of 76 columns verified until the window has grown. Three blank columns still show that the picture is whole.
-- **Which console do the students use?** SPEC.md doesn't name it, and none was at hand. The pictures follow the common style of Macsyma and REDUCE, and the prompt and other habits are options.
-- **May the tool ask extra questions, to keep rule 6 with any console?** If a console prints a prompt out of turn, and the rest only comes after the next statement is typed, that looks like a normal answer. Until some output is caught arriving early, a flagged picture may then be under the wrong problem. Asking for `%` after each flag would show it, but would add statements to the student's session, so it isn't done.
-- **What counts as two readings?** Here it's two different trees, even if their values are equal. Stacked bars of one length are the usual cause.
 
 ## Rules that must always hold
 1. A formula is marked verified only if the console redrew the same picture from it.
@@ -16,12 +13,14 @@
 7. `%` in my problem means the last answer that I was shown, or else the problem is skipped.
 
 ## Other rules
+- No particular console is meant. The pictures follow the common style of Macsyma and REDUCE, and the prompt and other habits are options.
 - Blank lines, and lines that begin with `#`, aren't problems.
 - A line is skipped if it has a control character, or a terminator anywhere but its end. If the terminator is `;` or `$`, the other one isn't allowed anywhere.
 - With `--terminator ''`, three blanks are typed after each statement, which tell its echo from an answer that repeats it.
 - `--again` has to be one statement by the same rule, or it's a bad option.
 - Two pictures are the same if they differ only in their margins and labels.
 - Parentheses that change no grouping, as in `(a b) + c`, are dropped. Those in `(a + b) + c` are kept.
+- Two different trees are two readings, even if their values are equal.
 - Of two stacked bars, the longer is the main one. Equal bars are ambiguous unless a sign or an operand beside them shows the baseline. A label or another cell of a matrix doesn't count.
 - A minus that touches a bar is taken for part of the bar. Typing the formula back then shows a mismatch.
 - A matrix of even height has two middle rows. So `]-1` on the upper one is ambiguous, between a subtraction and an exponent. `]- 1` is an exponent, and `] - 1` a subtraction.
@@ -37,6 +36,7 @@
 - Asking again, typing back and measuring are statements like any other. They advance the console's line numbers.
 - The last answer is also lost after `wrapped` or `verified`, if the formula drew something else when it was last typed, as `%` does after measuring. It's never lost after `ambiguous` or `unreadable`.
 - A problem uses the last answer if it has the `--again` text, less any terminator, with no ASCII letter, digit, `_` or `%` touching either end.
+- Nothing extra is typed to catch a stray prompt, so rule 6 has the limit that README.md gives.
 - If the console ends, times out or prints out of turn, the run stops, since later problems may depend on earlier ones. Answers so far have been written. The console and all that it started are killed when the tool ends.
 - A picture that's nested more than 1,000 deep, or about 500 in exponents, is unreadable.
 - The stand-in refuses a power or a factorial of more than about 300,000 digits, and may refuse a power from half that size.
