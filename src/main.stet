@@ -102,7 +102,7 @@ fn solve_each(take problems: io.Reader, options: Options) -> Bool {
     answer = solver.solve(statement, recall else statement, edit ruler)
     io.write_stdout(report.describe(answer, always_draw: options.pictures))
     if answer.verdict is not :verified(_) { all_verified = false }
-    if answer.is_drawn() { is_last_answer_lost = answer.is_lost }
+    if answer.verdict is not :complaint | :silence { is_last_answer_lost = answer.is_lost }
   }
 
   all_verified
@@ -111,7 +111,9 @@ fn solve_each(take problems: io.Reader, options: Options) -> Bool {
 spec fn has_last_answer() -> Bool {
   after solver.solve returned answer {
     if answer.is_lost {
-      any solver.solve returned later { later.is_drawn() and not later.is_lost }
+      any solver.solve returned later {
+        later.verdict is not :complaint | :silence and not later.is_lost
+      }
     }
   }
 }

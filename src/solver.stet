@@ -16,8 +16,6 @@ pub data Answer {
   is_lost: Bool = false,
 }
 
-pub fn Answer.is_drawn(self) -> Bool { @verdict is not :complaint | :silence }
-
 pub type Verdict =
   | verified(formula: Text)
   | unverified(formula: Text, redrawn: Picture)
