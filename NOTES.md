@@ -1,12 +1,12 @@
 # Notes
 
 ## Open questions
-- **Is a cut one column before the window's edge the window's, or the console's own?** Only a wider window could tell. It's taken to be the window's, so a console that cuts at 79 gets a picture of 76 columns verified until the window has grown. Three blank columns still show that the picture is whole.
+None.
 
 ## Rules that must always hold
 1. A formula is marked verified only if the console redrew the same picture from it.
-2. Parentheses preserve the drawn grouping.
-3. Long integers keep every digit.
+2. Parentheses preserve the drawn grouping. Each item stays in its own list, each subscript on its own name, and each side on its own side of `=`.
+3. Long integers keep every digit, and a decimal comes out character for character as drawn.
 4. A picture with two possible readings is kept as drawn and flagged.
 5. An answer that wraps is asked for again in a wider window. A part of an answer is never verified as the whole, whether the window or the console cut it.
 6. I never get one problem's answer under another problem.
@@ -21,11 +21,16 @@
 - Two pictures are the same if they differ only in their margins and labels.
 - Parentheses that change no grouping, as in `(a b) + c`, are dropped. Those in `(a + b) + c` are kept.
 - Two different trees are two readings, even if their values are equal.
-- Of two stacked bars, the longer is the main one. Equal bars are ambiguous unless a sign or an operand beside them shows the baseline. A label or another cell of a matrix doesn't count.
+- Of two stacked bars, the longer is the main one. Equal bars are ambiguous unless a sign, a list's bracket or an operand beside them shows the baseline. A label or another cell of a matrix doesn't count.
 - A minus that touches a bar is taken for part of the bar. Typing the formula back then shows a mismatch.
 - A matrix of even height has two middle rows. So `]-1` on the upper one is ambiguous, between a subtraction and an exponent. `]- 1` is an exponent, and `] - 1` a subtraction.
-- A word or an integer that goes past the end of its bar makes the picture unreadable.
-- `f(x)` is a call, and `f (x)` is a product.
+- A word or a number that goes past the end of its bar makes the picture unreadable.
+- `f(x)` is a call, and `f (x)` is a product. An exponent that fills the gap is the call's, and a later exponent or `!` applies to that whole power.
+- A bar or a raised position groups an equation as it does a sum, so no parentheses need be drawn there.
+- Brackets that could be a matrix's are a list's only if they're one line high, and a single cell touches both, or there's nothing between them. So `[ a, b ]` and `[ ]` are unreadable.
+- A list or a `(` that touches a subscript is unreadable, as is `a[i]` drawn on one line.
+- A `!` has to touch its operand, so `n !` and `a != b` are unreadable.
+- In a formula, a factorial gets parentheses just where a power would, and its operand just where a base would.
 - The window starts at 80 columns, grows fourfold at a time, and never shrinks. It grows when a line, with its label and indent, has ink in the last four columns. Since a wrap may leave no mark, it also grows for a picture of several rows that fills about half of it.
 - The answer in the wider window has to have the same letters and digits as before, or be the earlier picture with what the edge had clipped off.
 - With `--again ''`, the problem is retyped in each wider window and once more in the last, where it has to draw the same picture both times. Any assignment in it is made each time.
@@ -34,9 +39,10 @@
 - A picture that would be `verified` or a `mismatch` is `clipped` if it has ink, counting its label and indent, in the last four columns of a console that's seen to cut its lines. A cut at the window's edge, or one column before it, doesn't count.
 - To see a cut, an integer of at least 79 nines is typed after a formula, and then the formula again. That's done for the first formula, and then only for a picture that comes near the end of what's been measured. It changes no variable, and never widens the window.
 - Asking again, typing back and measuring are statements like any other. They advance the console's line numbers.
-- The last answer is also lost after `wrapped` or `verified`, if the formula drew something else when it was last typed, as `%` does after measuring. It's never lost after `ambiguous` or `unreadable`.
+- The last answer is also lost after `wrapped` or `verified`, if the formula drew something else when it was last typed, as `%` does after measuring. It's lost once a formula with a decimal is typed back, and never after `ambiguous` or `unreadable`.
 - A problem uses the last answer if it has the `--again` text, less any terminator, with no ASCII letter, digit, `_` or `%` touching either end.
 - Nothing extra is typed to catch a stray prompt, so rule 6 has the limit that README.md gives.
 - If the console ends, times out or prints out of turn, the run stops, since later problems may depend on earlier ones. Answers so far have been written. The console and all that it started are killed when the tool ends.
 - A picture that's nested more than 1,000 deep, or about 500 in exponents, is unreadable.
+- The stand-in draws `(n!)^2` with its parentheses. It refuses to divide anything by 0, even a decimal, a list or an equation.
 - The stand-in refuses a power or a factorial of more than about 300,000 digits, and may refuse a power from half that size.
