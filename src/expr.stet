@@ -21,6 +21,7 @@ pub type Expr =
   | product(Factors)
   | negation(Expr)
   | sum(first: Expr, rest: Terms)
+  | equation(left: Expr, right: Expr)
 
 pub data Term { is_subtracted: Bool, value: Expr }
 pub type Terms = List<Term> where it.size > 0
@@ -36,7 +37,8 @@ pub spec fn integers(tree: Expr) -> [Digits] {
     :call(_, arguments) => integers_in_all(arguments)
     :product(factors) => integers_in_all(factors)
     :matrix(rows) => integers_in_rows(rows)
-    :power(left, right) | :quotient(left, right) => integers(left) + integers(right)
+    :power(left, right) | :quotient(left, right) | :equation(left, right) =>
+      integers(left) + integers(right)
     :negation(value) => integers(value)
     :sum(first, rest) => integers(first) + integers_in_terms(rest)
   }

@@ -15,14 +15,15 @@ pub fn write(tree: Expr) -> Text {
 }
 
 // How tightly an expression holds together, loosest first.
-type Binding = sum | negation | product | power | atom
+type Binding = equation | sum | negation | product | power | atom
 
-spec fn level(tightness: Binding) -> Int { meaning.sum_level + Int(tightness) }
+spec fn level(tightness: Binding) -> Int { meaning.equation_level + Int(tightness) }
 
 fn binding(tree: Expr) -> Binding {
   claim level(result) == spelling.tightness(shape_of(tree))
 
   match tree {
+    :equation(_, _) => :equation
     :sum(_, _) => :sum
     :negation(_) => :negation
     :product(_) | :quotient(_, _) => :product
@@ -40,13 +41,14 @@ pub fn spell(tree: Expr) -> List<Token> {
     :number(digits) => [:number(digits)]
     :name(name) => [:name(name)]
     :call(function, arguments) =>
-      [Token.name(function)] + parenthesized(series(arguments, :comma, :sum))
+      [Token.name(function)] + parenthesized(series(arguments, :comma, :equation))
     :matrix(rows) => [Token.name("matrix")] + parenthesized(matrix_rows(rows))
     :power(base, exponent) => operand(base, :atom) + [:mark(:caret)] + operand(exponent, :atom)
     :quotient(above, below) => operand(above, :power) + [:mark(:over)] + operand(below, :power)
     :product(factors) => series(factors, :times, :power)
     :negation(value) => [Token.mark(:minus)] + operand(value, :product)
     :sum(first, rest) => operand(first, :negation) + signed_terms(rest)
+    :equation(left, right) => operand(left, :sum) + [:mark(:equals)] + operand(right, :sum)
   }
 }
 
@@ -66,7 +68,7 @@ fn operand(tree: Expr, at_least: Binding) -> List<Token> {
 
 fn series(items: [Expr], separator: tokens.Mark, at_least: Binding) -> List<Token> {
   proved require items.size > 0
-  proved require (separator == :comma and at_least == :sum)
+  proved require (separator == :comma and at_least == :equation)
     or (separator == :times and at_least == :power and items.size > 1)
   claim symbols(result)
     == spelling.bare(meaning.joined(tokens.character(separator), items.map(item => shape_of(item))))
@@ -83,7 +85,10 @@ fn series(items: [Expr], separator: tokens.Mark, at_least: Binding) -> List<Toke
     spelled.append(operand(item, at_least))
   }
 
-  prove spelling.tightness(shapes[0]) >= meaning.sum_level by { spelling.tree_reads_back(items[0]) }
+  prove spelling.tightness(shapes[0]) >= meaning.equation_level by {
+    spelling.tree_reads_back(items[0])
+  }
+
   proof spelling.joined_is_separated(operator, shapes)
   spelled
 }
@@ -116,7 +121,7 @@ fn matrix_rows(rows: [expr.Exprs]) -> List<Token> {
     invariant symbols(spelled) == spelling.separated(',', shapes[..index])
 
     if index > 0 { spelled.push(:mark(:comma)) }
-    spelled.append([Token.mark(:open_row)] + series(row, :comma, :sum) + [:mark(:close_row)])
+    spelled.append([Token.mark(:open_row)] + series(row, :comma, :equation) + [:mark(:close_row)])
   }
 
   proof spelling.joined_is_separated(',', shapes)

@@ -13,7 +13,7 @@ pub fn parse(all: [Token]) -> Expr {
   claim if succeeds { integers(result) == integers_in(all) }
 
   var parser = Parser { rest: all }
-  tree = parser.sum()
+  tree = parser.formula()
   if not parser.rest.is_empty() { fail BadSyntax {} }
   tree
 }
@@ -35,6 +35,14 @@ fn Parser.eat(edit self, mark: Mark) -> Bool {
 
 fn Parser.need(edit self, mark: Mark) {
   if not @eat(mark) { fail BadSyntax {} }
+}
+
+// A second = is left unread, so a = b = c is refused.
+fn Parser.formula(edit self) -> Expr {
+  claim if succeeds { passed(integers(result), old self, self) }
+
+  left = @sum()
+  if @eat(:equals) { :equation(left, @sum()) } else { left }
 }
 
 fn Parser.sum(edit self) -> Expr {
@@ -105,7 +113,7 @@ fn Parser.atom(edit self) -> Expr {
         :call(name, @series())
       }
     }
-    :mark(:open) => @sum()
+    :mark(:open) => @formula()
     :mark(_) => fail BadSyntax {}
   }
 
@@ -116,8 +124,8 @@ fn Parser.atom(edit self) -> Expr {
 fn Parser.series(edit self) -> Exprs {
   claim if succeeds { passed(expr.integers_in_all(result), old self, self) }
 
-  var items: List<Expr> = [@sum()]
-  while @eat(:comma) { items.push(@sum()) }
+  var items: List<Expr> = [@formula()]
+  while @eat(:comma) { items.push(@formula()) }
 
   items
 }

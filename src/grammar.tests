@@ -10,11 +10,18 @@ test respelled {
   "x^-1 * -y"                => "x^(-1)*(-y)"
   " ((a))-b+(c*d) "          => "a - b + c*d"
   "matrix([1,f(x,y)],[3,4])" => "matrix([1, f(x, y)], [3, 4])"
+  "(a+b)=(-c)"               => "a + b = -c"
+  "(a=b)=-(c=d)"             => "(a = b) = -(c = d)"
+  "f((a=b),matrix([(c=d)]))" => "f(a = b, matrix([c = d]))"
 }
 
 test "a line that isn't one formula is refused" {
   text = each("", "a +", "(a", "a)", "2x", "a b", "f()", "a;b", "é", "[1]", "matrix([1], [2, 3])")
   expect parse_text(text) fails BadSyntax {}
+}
+
+test "a new form that's incomplete or doubled is refused" {
+  expect parse_text(each("a = b = c", "a =")) fails BadSyntax {}
 }
 
 test "endless nesting is refused" { expect parse_text("(".repeat(5000)) fails TooDeep {} }

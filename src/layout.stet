@@ -64,6 +64,7 @@ fn Walk.step(edit self) {
     ' ' => @gap_or_exponent()
     '-' => @minus_or_fraction()
     '[' => @matrix()
+    '=' => @symbol(:equals)
     '+' => @symbol(:plus)
     '*' => @symbol(:times)
     ',' => @symbol(:comma)

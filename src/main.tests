@@ -244,7 +244,7 @@ test "no problem is skipped if the last answer has no name" {
 test "the last answer stays lost through a blank, and is back after an unreadable one"
     with scenarios {
   with_tool(() => {
-    Exec.register("algebra", replying(["x", "y", nines, "y", "", "x = 1", "x = 2"]))
+    Exec.register("algebra", replying(["x", "y", nines, "y", "", "x < 1", "x < 2"]))
     ended = run_command("solve --console algebra", input: "a\nb\n% + 1\nc\n% + 2")
     expect ended.exit_code == 1 and ended.stdout.count(lost_line) == 1
     expect Exec.stdin_of(0) == "a;\nx;\n{nines};\nx;\nb;\nc;\n% + 2;\n"

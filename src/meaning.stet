@@ -18,15 +18,17 @@ pub spec data Link { operator: u8, operand: Shape }
 
 // The levels, loosest first.
 pub const list_level = 0
-pub const sum_level = 1
-pub const negation_level = 2
-pub const product_level = 3
-pub const power_level = 4
-pub const atom_level = 5
+pub const equation_level = 1
+pub const sum_level = 2
+pub const negation_level = 3
+pub const product_level = 4
+pub const power_level = 5
+pub const atom_level = 6
 
 pub spec fn level_of(operator: u8) -> Int {
   match operator {
     ',' => list_level
+    '=' => equation_level
     '+' | '-' => sum_level
     '*' | '/' => product_level
     '^' => power_level
@@ -36,7 +38,7 @@ pub spec fn level_of(operator: u8) -> Int {
 
 // Returns none if the text isn't a formula.
 pub spec fn of_text(text: [u8]) -> Shape? {
-  found = try parse(symbols_in(text), sum_level)
+  found = try parse(symbols_in(text), equation_level)
   if found.rest.size == 0 { found.shape } else { none }
 }
 
@@ -52,6 +54,7 @@ pub spec fn shape_of(tree: Expr) -> Shape {
     :product(factors) => joined('*', factors.map(factor => shape_of(factor)))
     :negation(value) => :negation(shape_of(value))
     :sum(first, rest) => :chain(shape_of(first), rest.map(term => link_of(term)))
+    :equation(left, right) => joined('=', [shape_of(left), shape_of(right)])
   }
 }
 
@@ -138,7 +141,7 @@ pub spec fn parse_atom(symbols: [Symbol]) -> Parsed? {
       inside = try closed_by(']', parse(symbols[1..], list_level))
       Parsed { shape: :row(inside.shape), rest: inside.rest }
     }
-    :mark('(') => closed_by(')', parse(symbols[1..], sum_level))
+    :mark('(') => closed_by(')', parse(symbols[1..], equation_level))
     :mark(_) => none
   }
 }
@@ -164,5 +167,6 @@ pub proof fn reads_as_usual() {
   claim of_text("(-a)^a".bytes) == joined('^', [:negation(a), a])
   claim of_text("a + a*a".bytes) == joined('+', [a, joined('*', [a, a])])
   claim of_text("(a + a)/a".bytes) == joined('/', [joined('+', [a, a]), a])
+  claim of_text("a = a + a".bytes) == joined('=', [a, joined('+', [a, a])])
   claim of_text("1 2".bytes) is none
 }

@@ -74,6 +74,16 @@ test "a matrix with a missing cell or a broken bracket isn't read" {
   expect formula_in(rows) == "unreadable"
 }
 
+test "an equation has two sides, and its sign shows which bar is the main one" {
+  expect formula_in("x + 1 = - 3") == "x + 1 = -3"
+  expect formula_in("(x = - 3) 2") == "(x = -3)*2"
+  expect formula_in("(a = b) = f(c = d)") == "(a = b) = f(c = d)"
+  expect formula_in("a = b|-----|  c") == "(a = b)/c"
+  expect formula_in("    a|    -|    b|y = -|    c") == "y = (a/b)/c"
+  expect formula_in(each("a = b = c", "f(a = b = c)", "a =", "= a", "a == b", "a <= b"))
+    == "unreadable"
+}
+
 test "no stray ink is passed over" {
   rows = each(
     "",
@@ -86,7 +96,7 @@ test "no stray ink is passed over" {
     "a -- b",
     "1e5",
     "1.5",
-    "x = 1",
+    "x < 1",
     "(a",
     "π",
     "   2|sin (x)",

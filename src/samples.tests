@@ -19,6 +19,7 @@ pub type Step =
   | plus
   | minus
   | sum_three
+  | equation
 
 pub type Steps = List<Step> where it.size <= 40
 
@@ -57,5 +58,6 @@ fn Stack.apply(edit self, step: Step) -> Expr {
     :plus => :sum(@pop(), [@term(false)])
     :minus => :sum(@pop(), [@term(true)])
     :sum_three => :sum(@pop(), [@term(true), @term(false)])
+    :equation => :equation(@pop(), @pop())
   }
 }

@@ -55,7 +55,7 @@ test "a complaint isn't read as a product of its words" {
 test "silence and strange pictures are reported" {
   Algebra.enter.answer_next(:drew(Display.of("")))
   expect solve_alone("x").verdict == :silence
-  Algebra.enter.answer_next(:drew(Display.of("x = 1")))
+  Algebra.enter.answer_next(:drew(Display.of("x < 1")))
   expect solve_alone("x").verdict == :unreadable
 }
 

@@ -2,8 +2,8 @@
 // the lemmas show that `meaning.parse` reads the same shape back.
 import ./expr { Expr }
 import ./meaning {
-  Link, Links, Parsed, Shape, Symbol, atom_level, level_of, list_level, negation_level, parse,
-  parse_links, product_level, shape_of, sum_level,
+  Link, Links, Parsed, Shape, Symbol, atom_level, equation_level, level_of, list_level,
+  negation_level, parse, parse_links, product_level, shape_of, sum_level,
 }
 
 // The tightest level at which a shape needs no parentheses.
@@ -97,7 +97,7 @@ spec fn reads_back(shape: Shape) -> Bool {
 }
 
 spec fn is_sound_operand(shape: Shape) -> Bool {
-  reads_back(shape) and tightness(shape) >= sum_level
+  reads_back(shape) and tightness(shape) >= equation_level
 }
 
 proof fn loosen(symbols: [Symbol], found: Parsed, tight: Int, loose: Int) {
@@ -117,13 +117,13 @@ proof fn bare_reads_back(shape: Shape, level: Int, rest: [Symbol]) {
 }
 
 proof fn operand_reads_back(shape: Shape, written_at: Int, level: Int, rest: [Symbol]) {
-  require is_sound_operand(shape) and sum_level <= level <= written_at <= atom_level
+  require is_sound_operand(shape) and equation_level <= level <= written_at <= atom_level
   require stops(rest, level)
   claim parse(as_operand(shape, written_at) + rest, level) == Parsed { shape, rest }
 
   if tightness(shape) < written_at {
     symbols = as_operand(shape, written_at) + rest
-    bare_reads_back(shape, sum_level, [Symbol.mark(')')] + rest)
+    bare_reads_back(shape, equation_level, [Symbol.mark(')')] + rest)
     loosen(symbols, Parsed { shape, rest }, atom_level, level)
   } else {
     bare_reads_back(shape, level, rest)
@@ -171,7 +171,7 @@ proof fn joined_reads_back(operator: u8, operands: [Shape]) {
   require level_of(operator) >= list_level and operands.size > 0
   require every operand in operands { is_sound_operand(operand) }
   claim reads_back(meaning.joined(operator, operands))
-  claim tightness(meaning.joined(operator, operands)) >= min(level_of(operator), sum_level)
+  claim tightness(meaning.joined(operator, operands)) >= min(level_of(operator), equation_level)
 
   links = operands[1..].map(operand => Link { operator, operand })
   if operands.size > 1 { chain_reads_back(operands[0], links, level_of(operator)) }
@@ -276,14 +276,19 @@ pub proof fn tree_reads_back(tree: Expr) {
 
       chain_reads_back(shape_of(first), rest.map(term => meaning.link_of(term)), sum_level)
     }
+    :equation(left, right) => {
+      tree_reads_back(left)
+      tree_reads_back(right)
+      joined_reads_back('=', [shape_of(left), shape_of(right)])
+    }
   }
 }
 
 pub proof fn whole_reads_back(tree: Expr) {
-  claim parse(bare(shape_of(tree)), sum_level) == Parsed { shape: shape_of(tree), rest: [] }
+  claim parse(bare(shape_of(tree)), equation_level) == Parsed { shape: shape_of(tree), rest: [] }
 
   tree_reads_back(tree)
-  bare_reads_back(shape_of(tree), sum_level, [])
+  bare_reads_back(shape_of(tree), equation_level, [])
 }
 
 // Two words in a row would run together in the text.

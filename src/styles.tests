@@ -100,14 +100,16 @@ fn Style.draw(self, tree: Expr) -> Art {
       var art = Art {}
       for factor in factors {
         if art.width > 0 { art.append(text(@times.text)) }
-        art.append(@grouped(factor, factor is :sum(_, _) | :negation(_) | :product(_)))
+        art.append(
+          @grouped(factor, factor is :sum(_, _) | :negation(_) | :product(_) | :equation(_, _))
+        )
       }
 
       art
     }
     :negation(value) => in_line([text(if @has_tight_minus { "-" } else { "- " }), @term(value)])
     :sum(first, rest) => {
-      var art = @grouped(first, first is :sum(_, _))
+      var art = @grouped(first, first is :sum(_, _) | :equation(_, _))
       for term in rest {
         (sign, value) = (if term.is_subtracted { "-" } else { "+" }, @term(term.value))
         art.append(text(match @signs {
@@ -121,10 +123,16 @@ fn Style.draw(self, tree: Expr) -> Art {
 
       art
     }
+    :equation(left, right) =>
+      in_line([@side(left), text(if @signs is :tight { "=" } else { " = " }), @side(right)])
   }
 }
 
-fn Style.term(self, tree: Expr) -> Art { @grouped(tree, tree is :sum(_, _) | :negation(_)) }
+fn Style.side(self, tree: Expr) -> Art { @grouped(tree, tree is :equation(_, _)) }
+
+fn Style.term(self, tree: Expr) -> Art {
+  @grouped(tree, tree is :sum(_, _) | :negation(_) | :equation(_, _))
+}
 
 fn Style.grouped(self, tree: Expr, needs_parentheses: Bool) -> Art {
   if needs_parentheses { in_line([text("("), @draw(tree), text(")")]) } else { @draw(tree) }

@@ -7,6 +7,7 @@ import ./spelling
 pub type Token = number(Digits) | name(Name) | mark(Mark)
 
 pub table Mark | text: Str {
+  equals       | " = "
   plus         | " + "
   minus        | " - "
   times        | "*"
@@ -35,6 +36,7 @@ pub spec fn symbol(token: Token) -> Symbol {
 
 pub spec fn character(mark: Mark) -> u8 {
   match mark {
+    :equals => '='
     :plus => '+'
     :minus => '-'
     :times => '*'

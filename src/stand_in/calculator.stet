@@ -37,6 +37,7 @@ fn Calculator.evaluate(self, tree: Expr) -> Expr {
       @evaluate(first),
       rest.map(term => Term { is_subtracted: term.is_subtracted, value: @evaluate(term.value) }),
     )
+    :equation(left, right) => :equation(@evaluate(left), @evaluate(right))
   }
 
   if arithmetic(inner) is some(value) { value.tree() } else { inner }
@@ -49,7 +50,7 @@ fn arithmetic(tree: Expr) -> Ratio? {
   match tree {
     :number(_) | :negation(_) => Ratio.of(tree)
     :call("factorial", [argument]) => (try Ratio.of(argument)).factorial()
-    :name(_) | :call(_, _) | :matrix(_) => none
+    :name(_) | :call(_, _) | :matrix(_) | :equation(_, _) => none
     :power(base, exponent) => (try Ratio.of(base)).to_the(try Ratio.of(exponent))
     :quotient(above, below) => (try Ratio.of(below)).inverse().times(try Ratio.of(above))
     :product(factors) => {

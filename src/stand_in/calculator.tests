@@ -19,6 +19,8 @@ test last_answer {
   "matrix([2*3, x^(1 + 1)])"   => "matrix([6, x^2])"
   "n: 1; n: n + 1; %*n"        => "4"
   "y: x + 1; x: 2; y"          => "x + 1"
+  "x = 1 - 4; %*2"             => "(x = -3)*2"
+  "1 + 1 = 2"                  => "2 = 2"
 }
 
 test "what can't be worked out is refused" {

@@ -27,6 +27,7 @@ pub fn draw(tree: Expr) -> Block {
 
       beside(parts)
     }
+    :equation(left, right) => beside([draw_side(left), word(" = "), draw_side(right)])
   }
 }
 
@@ -54,8 +55,12 @@ fn Block.slice(self, start: Int, end: Int) -> Block {
 
 fn Block.width(self) -> Int { @rows[0].size }
 
+fn draw_side(tree: Expr) -> Block {
+  if tree is :equation(_, _) { in_parentheses(draw(tree)) } else { draw(tree) }
+}
+
 fn draw_term(tree: Expr) -> Block {
-  if tree is :sum(_, _) | :negation(_) { in_parentheses(draw(tree)) } else { draw(tree) }
+  if tree is :sum(_, _) | :negation(_) { in_parentheses(draw(tree)) } else { draw_side(tree) }
 }
 
 fn draw_factor(tree: Expr) -> Block {

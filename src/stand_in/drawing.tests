@@ -21,6 +21,10 @@ test "a matrix has centered columns, and a blank line between its rows" {
     """
 }
 
+test "an equation is in parentheses beside another operand" {
+  expect drawn("(x = -3)*2 = (f(a = b) = c)") == "(x = - 3) 2 = (f(a = b) = c)"
+}
+
 test "two different towers look the same" { expect drawn("(a/b)/c") == drawn("a/(b/c)") }
 
 test "a picture wraps only if it's wider than the window" {
