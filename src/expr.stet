@@ -15,6 +15,7 @@ pub type Expr =
   | number(Digits)
   | name(Name)
   | call(function: Name, arguments: Exprs)
+  | list(List<Expr>)
   | matrix(Rows)
   | power(base: Expr, exponent: Expr)
   | quotient(numerator: Expr, denominator: Expr)
@@ -35,6 +36,7 @@ pub spec fn integers(tree: Expr) -> [Digits] {
     :number(digits) => [digits]
     :name(_) => []
     :call(_, arguments) => integers_in_all(arguments)
+    :list(items) => integers_in_all(items)
     :product(factors) => integers_in_all(factors)
     :matrix(rows) => integers_in_rows(rows)
     :power(left, right) | :quotient(left, right) | :equation(left, right) =>

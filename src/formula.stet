@@ -28,7 +28,7 @@ fn binding(tree: Expr) -> Binding {
     :negation(_) => :negation
     :product(_) | :quotient(_, _) => :product
     :power(_, _) => :power
-    :number(_) | :name(_) | :call(_, _) | :matrix(_) => :atom
+    :number(_) | :name(_) | :call(_, _) | :list(_) | :matrix(_) => :atom
   }
 }
 
@@ -42,6 +42,7 @@ pub fn spell(tree: Expr) -> List<Token> {
     :name(name) => [:name(name)]
     :call(function, arguments) =>
       [Token.name(function)] + parenthesized(series(arguments, :comma, :equation))
+    :list(items) => bracketed(items)
     :matrix(rows) => [Token.name("matrix")] + parenthesized(matrix_rows(rows))
     :power(base, exponent) => operand(base, :atom) + [:mark(:caret)] + operand(exponent, :atom)
     :quotient(above, below) => operand(above, :power) + [:mark(:over)] + operand(below, :power)
@@ -57,6 +58,14 @@ pub fn parenthesized(inside: [Token]) -> List<Token> {
   claim integers_in(result) == integers_in(inside)
 
   [Token.mark(:open)] + inside + [:mark(:close)]
+}
+
+fn bracketed(items: [Expr]) -> List<Token> {
+  claim symbols(result) == spelling.bare(shape_of_row(items))
+  claim integers_in(result) == expr.integers_in_all(items)
+
+  if items.is_empty() { return [:mark(:open_row), :mark(:close_row)] }
+  [Token.mark(:open_row)] + series(items, :comma, :equation) + [:mark(:close_row)]
 }
 
 fn operand(tree: Expr, at_least: Binding) -> List<Token> {
@@ -121,7 +130,7 @@ fn matrix_rows(rows: [expr.Exprs]) -> List<Token> {
     invariant symbols(spelled) == spelling.separated(',', shapes[..index])
 
     if index > 0 { spelled.push(:mark(:comma)) }
-    spelled.append([Token.mark(:open_row)] + series(row, :comma, :equation) + [:mark(:close_row)])
+    spelled.append(bracketed(row))
   }
 
   proof spelling.joined_is_separated(',', shapes)

@@ -113,6 +113,7 @@ fn Parser.atom(edit self) -> Expr {
         :call(name, @series())
       }
     }
+    :mark(:open_row) => return :list(if @eat(:close_row) { [] } else { @items() })
     :mark(:open) => @formula()
     :mark(_) => fail BadSyntax {}
   }
@@ -130,6 +131,15 @@ fn Parser.series(edit self) -> Exprs {
   items
 }
 
+// Reads a series and the square bracket that closes it.
+fn Parser.items(edit self) -> Exprs {
+  claim if succeeds { passed(expr.integers_in_all(result), old self, self) }
+
+  items = @series()
+  @need(:close_row)
+  items
+}
+
 fn Parser.rows(edit self) -> Rows {
   claim if succeeds { passed(expr.integers_in_rows(result), old self, self) }
 
@@ -138,8 +148,7 @@ fn Parser.rows(edit self) -> Rows {
     invariant passed(expr.integers_in_rows(rows), old self, self)
 
     @need(:open_row)
-    rows.push(@series())
-    @need(:close_row)
+    rows.push(@items())
     if not @eat(:comma) { return Rows.of(rows) else fail BadSyntax {} }
   }
 }

@@ -13,15 +13,16 @@ test respelled {
   "(a+b)=(-c)"               => "a + b = -c"
   "(a=b)=-(c=d)"             => "(a = b) = -(c = d)"
   "f((a=b),matrix([(c=d)]))" => "f(a = b, matrix([c = d]))"
+  "[[a],[],(b=c)]-[d]^2"     => "[[a], [], b = c] - [d]^2"
 }
 
 test "a line that isn't one formula is refused" {
-  text = each("", "a +", "(a", "a)", "2x", "a b", "f()", "a;b", "é", "[1]", "matrix([1], [2, 3])")
+  text = each("", "a +", "(a", "a)", "2x", "a b", "f()", "a;b", "é", "matrix([1], [2, 3])")
   expect parse_text(text) fails BadSyntax {}
 }
 
 test "a new form that's incomplete or doubled is refused" {
-  expect parse_text(each("a = b = c", "a =")) fails BadSyntax {}
+  expect parse_text(each("a = b = c", "a =", "[a", "[a,]", "[,]")) fails BadSyntax {}
 }
 
 test "endless nesting is refused" { expect parse_text("(".repeat(5000)) fails TooDeep {} }

@@ -62,6 +62,13 @@ table nesting(character: u8) -> Int {
 
 pub fn inside_of(matrix: Region) -> Region { matrix.columns(matrix.left + 1, matrix.right - 1) }
 
+// Whether brackets that `find` took for a matrix's are drawn just as a list's are.
+pub fn is_list(picture: Picture, matrix: Region) -> Bool {
+  inside = inside_of(matrix)
+  matrix.bottom == matrix.top + 1
+    and (inside.left == inside.right or cells(picture, matrix) == [[inside]])
+}
+
 pub fn cells(picture: Picture, matrix: Region) -> List<List<Region>> {
   // No ink is left out.
   claim every row in matrix.top..matrix.bottom {

@@ -3,6 +3,7 @@
 // Whatever is drawn starts with ink on its own baseline: a word, a sign, a bracket or a bar. So
 // the baseline is one of the rows that have ink in the leftmost column.
 import ./expr
+import ./grammar
 import ./grid
 import ./picture { Picture }
 import ./region { Region }
@@ -55,6 +56,7 @@ type Walk {
   baseline: Int,
   column: Int,
   pieces: List<Piece> = [],
+  open_lists: Int = 0,
 }
   claim covers(@pieces, @picture, Region { ..@region, right: @column })
   claim has_only_drawn_integers(@pieces, @picture)
@@ -63,7 +65,8 @@ fn Walk.step(edit self) {
   match @picture.at(@baseline, @column) {
     ' ' => @gap_or_exponent()
     '-' => @minus_or_fraction()
-    '[' => @matrix()
+    '[' => @matrix_or_list()
+    ']' => @end_of_list()
     '=' => @symbol(:equals)
     '+' => @symbol(:plus)
     '*' => @symbol(:times)
@@ -126,13 +129,32 @@ fn Walk.minus_or_fraction(edit self) {
   @column = span.right
 }
 
-fn Walk.matrix(edit self) {
+fn Walk.matrix_or_list(edit self) {
   proved require @picture.ink(@baseline, @column) == '['
 
-  rest = @region.columns(@column, @region.right)
-  matrix = grid.find(@picture, rest, @baseline) else fail BadSyntax {}
-
   @begin_operand()
+  rest = @region.columns(@column, @region.right)
+  if grid.find(@picture, rest, @baseline) is some(matrix) and not grid.is_list(@picture, matrix) {
+    return @matrix(matrix)
+  }
+
+  // The parser would refuse this too, but only after each bracket had been searched for its mate.
+  if @open_lists == grammar.max_nesting { fail BadSyntax {} }
+  @open_lists += 1
+  @symbol(:open_row)
+}
+
+fn Walk.end_of_list(edit self) {
+  proved require @picture.ink(@baseline, @column) == ']'
+
+  if @open_lists == 0 { fail BadSyntax {} }
+  @open_lists -= 1
+  @symbol(:close_row)
+}
+
+fn Walk.matrix(edit self, matrix: Region) {
+  proved require grid.find(@picture, @region.columns(@column, @region.right), @baseline) == matrix
+
   @pieces.push(:token(:name("matrix")))
   @add(:open)
   rows = grid.cells(@picture, matrix)

@@ -11,6 +11,7 @@ pub spec type Shape =
   | word(List<u8>)
   | call(function: List<u8>, arguments: Shape)
   | row(Shape)
+  | empty_row
   | negation(Shape)
   | chain(first: Shape, rest: List<Link>)
 
@@ -48,6 +49,7 @@ pub spec fn shape_of(tree: Expr) -> Shape {
     :name(name) => :word(name.bytes)
     :call(function, arguments) =>
       :call(function.bytes, joined(',', arguments.map(argument => shape_of(argument))))
+    :list(items) => shape_of_row(items)
     :matrix(rows) => :call("matrix".bytes, joined(',', rows.map(row => shape_of_row(row))))
     :power(base, exponent) => joined('^', [shape_of(base), shape_of(exponent)])
     :quotient(above, below) => joined('/', [shape_of(above), shape_of(below)])
@@ -59,7 +61,7 @@ pub spec fn shape_of(tree: Expr) -> Shape {
 }
 
 pub spec fn shape_of_row(cells: [Expr]) -> Shape {
-  :row(joined(',', cells.map(cell => shape_of(cell))))
+  if cells.size == 0 { :empty_row } else { :row(joined(',', cells.map(cell => shape_of(cell)))) }
 }
 
 pub spec fn link_of(term: Term) -> Link {
@@ -138,6 +140,8 @@ pub spec fn parse_atom(symbols: [Symbol]) -> Parsed? {
       Parsed { shape: :call(word, inside.shape), rest: inside.rest }
     }
     :mark('[') => {
+      if starts_with(symbols[1..], ']') { return Parsed { shape: :empty_row, rest: symbols[2..] } }
+
       inside = try closed_by(']', parse(symbols[1..], list_level))
       Parsed { shape: :row(inside.shape), rest: inside.rest }
     }
@@ -168,5 +172,6 @@ pub proof fn reads_as_usual() {
   claim of_text("a + a*a".bytes) == joined('+', [a, joined('*', [a, a])])
   claim of_text("(a + a)/a".bytes) == joined('/', [joined('+', [a, a]), a])
   claim of_text("a = a + a".bytes) == joined('=', [a, joined('+', [a, a])])
+  claim of_text("[[a], []]".bytes) == Shape.row(joined(',', [:row(a), :empty_row]))
   claim of_text("1 2".bytes) is none
 }

@@ -55,22 +55,15 @@ test "a matrix is cut at its blank lines and wide gaps" {
 }
 
 test "a minus against a matrix is subtracted, unless it could as well be an exponent" {
-  expect formula_in("[a]-1") == "matrix([a]) - 1"
+  expect formula_in("[ a ]-1") == "matrix([a]) - 1"
   expect formula_in("[a]|[ ]-1|[b]") == "matrix([a], [b]) - 1"
   expect formula_in("[a]-1|[ ]|[b]") == "matrix([a], [b])^(-1)"
   expect formula_in("[ 2]-1|[a ]") == "matrix([a^2]) - 1 or matrix([a^2])^(-1)"
 }
 
 test "a matrix with a missing cell or a broken bracket isn't read" {
-  rows = each(
-    "[ ]",
-    "[]",
-    "[ a",
-    "[ a  b ]|[      ]|[ c    ]",
-    "[ a ]|[|[ b ]",
-    "[ a ]|[ b ]",
-    "  2|[ a ]",
-  )
+  rows =
+    each("[ ]", "[ a", "[ a  b ]|[      ]|[ c    ]", "[ a ]|[|[ b ]", "[ a ]|[ b ]", "  2|[ a ]")
   expect formula_in(rows) == "unreadable"
 }
 
@@ -82,6 +75,33 @@ test "an equation has two sides, and its sign shows which bar is the main one" {
   expect formula_in("    a|    -|    b|y = -|    c") == "y = (a/b)/c"
   expect formula_in(each("a = b = c", "f(a = b = c)", "a =", "= a", "a == b", "a <= b"))
     == "unreadable"
+}
+
+test "a list has its brackets on the baseline, however tall its items" {
+  expect formula_in("[[3, - 1], [], [[a], b]]") == "[[3, -1], [], [[a], b]]"
+  expect formula_in("  2|[x ]") == "[x^2]"
+  expect formula_in(" a|[-]| b| -| c") == "[a/(b/c)]"
+  expect formula_in(" [ 1 ]|[[   ]]| [ 0 ]") == "[matrix([1], [0])]"
+  expect formula_in("     2|a [b]  - [c] [d]") == "a*[b]^2 - [c]*[d]"
+  expect formula_in(each("[a, b", "a]", "[a,]", "[a)", "a[i]", "[a][b]", "[ a, b ]", "a, b"))
+    == "unreadable"
+}
+
+test "a matrix is only taken for a list if it's one line with one cell that touches both brackets" {
+  expect formula_in("[a]") == "[a]"
+  expect formula_in("[a]-1") == "[a] - 1"
+  expect formula_in("[a b]") == "[a*b]"
+  expect formula_in("[[ a  b ]]") == "[matrix([a, b])]"
+  expect formula_in(each("[ a ]", "[a ]", "[ a]")) == "matrix([a])"
+  expect formula_in("[a  b]") == "matrix([a, b])"
+  expect formula_in("[[a]  [b, c]]") == "matrix([[a], [b, c]])"
+  expect formula_in("[ 2]|[x ]") == "matrix([x^2])"
+}
+
+test "lists may be nested as deeply as parentheses, and deeper ones are given up quickly" {
+  deepest = "[".repeat(999) + "x" + "]".repeat(999)
+  expect formula_in("{deepest} + {deepest}") == "{deepest} + {deepest}"
+  expect formula_in("[".repeat(30_000) + "]".repeat(each(0, 30_000))) == "unreadable"
 }
 
 test "no stray ink is passed over" {
@@ -126,7 +146,10 @@ fn small_trees(most: Int) -> List<List<Expr>> {
   var by_size: List<List<Expr>> = [[:name("a")]]
   for size in 1..=most {
     var trees = List<Expr>()
-    for inner in by_size[size - 1] { trees.append([:negation(inner), :call("a", [inner])]) }
+    for inner in by_size[size - 1] {
+      trees.append([:negation(inner), :call("a", [inner]), :list([inner])])
+    }
+
     for left_size in 0..size {
       for left in by_size[left_size] {
         for right in by_size[size - 1 - left_size] {

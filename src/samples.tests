@@ -20,6 +20,9 @@ pub type Step =
   | minus
   | sum_three
   | equation
+  | empty_list
+  | list
+  | list_two
 
 pub type Steps = List<Step> where it.size <= 40
 
@@ -59,5 +62,8 @@ fn Stack.apply(edit self, step: Step) -> Expr {
     :minus => :sum(@pop(), [@term(true)])
     :sum_three => :sum(@pop(), [@term(true), @term(false)])
     :equation => :equation(@pop(), @pop())
+    :empty_list => :list([])
+    :list => :list([@pop()])
+    :list_two => :list([@pop(), @pop()])
   }
 }

@@ -9,7 +9,7 @@ import ./meaning {
 // The tightest level at which a shape needs no parentheses.
 pub spec fn tightness(shape: Shape) -> Int {
   match shape {
-    :word(_) | :call(_, _) | :row(_) => atom_level
+    :word(_) | :call(_, _) | :row(_) | :empty_row => atom_level
     :negation(_) => negation_level
     :chain(_, rest) => if rest.first() is some(link) { level_of(link.operator) } else { -1 }
   }
@@ -20,6 +20,7 @@ pub spec fn bare(shape: Shape) -> [Symbol] {
     :word(word) => [Symbol.word(word)]
     :call(function, arguments) => [Symbol.word(function)] + enclosed('(', bare(arguments), ')')
     :row(cells) => enclosed('[', bare(cells), ']')
+    :empty_row => enclosed('[', [], ']')
     :negation(value) => [Symbol.mark('-')] + grouped(bare(value), value, product_level)
     :chain(first, rest) => grouped(bare(first), first, tightness(shape) + 1)
       + rest.flat_map(link => linked(bare(link.operand), link))
@@ -203,6 +204,16 @@ proof fn row_reads_back(cells: Shape) {
   }
 }
 
+proof fn items_read_back(items: [Expr]) {
+  require every item in items { is_sound_operand(shape_of(item)) }
+  claim is_sound_operand(meaning.shape_of_row(items))
+
+  if items.size > 0 {
+    joined_reads_back(',', items.map(item => shape_of(item)))
+    row_reads_back(meaning.joined(',', items.map(item => shape_of(item))))
+  }
+}
+
 proof fn negation_reads_back(value: Shape) {
   require is_sound_operand(value)
   claim reads_back(:negation(value))
@@ -234,11 +245,14 @@ pub proof fn tree_reads_back(tree: Expr) {
         meaning.joined(',', arguments.map(argument => shape_of(argument))),
       )
     }
+    :list(items) => {
+      prove every item in items { is_sound_operand(shape_of(item)) } by { tree_reads_back(item) }
+      items_read_back(items)
+    }
     :matrix(rows) => {
       prove every row in rows { is_sound_operand(meaning.shape_of_row(row)) } by {
         prove every cell in row { is_sound_operand(shape_of(cell)) } by { tree_reads_back(cell) }
-        joined_reads_back(',', row.map(cell => shape_of(cell)))
-        row_reads_back(meaning.joined(',', row.map(cell => shape_of(cell))))
+        items_read_back(row)
       }
 
       joined_reads_back(',', rows.map(row => meaning.shape_of_row(row)))
@@ -300,7 +314,7 @@ pub proof fn words_are_apart(shape: Shape) {
   claim has_words_apart(bare(shape))
 
   match shape {
-    :word(_) => {}
+    :word(_) | :empty_row => {}
     :call(_, inside) | :row(inside) | :negation(inside) => words_are_apart(inside)
     :chain(first, rest) => {
       words_are_apart(first)

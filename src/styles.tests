@@ -76,17 +76,12 @@ fn Style.draw(self, tree: Expr) -> Art {
   match tree {
     :number(digits) => text(digits)
     :name(name) => text(name)
-    :call(function, arguments) => {
-      var art = in_line([text("{function}("), @draw(arguments[0])])
-      for argument in arguments[1..] {
-        art.append(in_line([text(if @has_tight_comma { "," } else { ", " }), @draw(argument)]))
-      }
-
-      in_line([art, text(")")])
-    }
+    :call(function, arguments) => in_line([text("{function}("), @series(arguments), text(")")])
+    :list(items) => in_line([text("["), @series(items), text("]")])
     :matrix(rows) => @matrix(rows)
     :power(base, exponent) => {
-      var art = @grouped(base, base is not :number(_) | :name(_) | :call(_, _) | :matrix(_))
+      var art =
+        @grouped(base, base is not :number(_) | :name(_) | :call(_, _) | :list(_) | :matrix(_))
       raised = @draw(exponent)
       art.place(
         raised,
@@ -126,6 +121,19 @@ fn Style.draw(self, tree: Expr) -> Art {
     :equation(left, right) =>
       in_line([@side(left), text(if @signs is :tight { "=" } else { " = " }), @side(right)])
   }
+}
+
+fn Style.series(self, trees: [Expr]) -> Art {
+  var art = Art {}
+  for tree in trees {
+    if art.width > 0 {
+      art.append(text(if @has_tight_comma { "," } else { ", " }))
+    }
+
+    art.append(@draw(tree))
+  }
+
+  art
 }
 
 fn Style.side(self, tree: Expr) -> Art { @grouped(tree, tree is :equation(_, _)) }

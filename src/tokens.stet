@@ -50,7 +50,9 @@ pub spec fn character(mark: Mark) -> u8 {
   }
 }
 
-pub fn Token.ends_operand(self) -> Bool { self is :number(_) | :name(_) | :mark(:close) }
+pub fn Token.ends_operand(self) -> Bool {
+  self is :number(_) | :name(_) | :mark(:close | :close_row)
+}
 
 pub fn join(tokens: [Token]) -> Text {
   proved require spelling.has_words_apart(symbols(tokens))

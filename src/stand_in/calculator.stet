@@ -27,7 +27,12 @@ fn Calculator.evaluate(self, tree: Expr) -> Expr {
   inner: Expr = match tree {
     :name(name) => return @values.get(name) else tree
     :number(_) => tree
-    :call(function, arguments) => :call(function, @evaluate_all(arguments))
+    :call(function, arguments) => {
+      values = @evaluate_all(arguments)
+      if function == "matrix" and as_rows(values) is some(rows) { return :matrix(rows) }
+      :call(function, values)
+    }
+    :list(items) => :list(@evaluate_all(items))
     :matrix(rows) => :matrix(rows.map(row => @evaluate_all(row)))
     :power(base, exponent) => :power(@evaluate(base), @evaluate(exponent))
     :quotient(above, below) => :quotient(@evaluate(above), @evaluate(below))
@@ -43,14 +48,25 @@ fn Calculator.evaluate(self, tree: Expr) -> Expr {
   if arithmetic(inner) is some(value) { value.tree() } else { inner }
 }
 
-fn Calculator.evaluate_all(self, trees: [Expr]) -> expr.Exprs { trees.map(tree => @evaluate(tree)) }
+fn Calculator.evaluate_all(self, trees: [Expr]) -> List<Expr> { trees.map(tree => @evaluate(tree)) }
+
+// Lists that come from names make a matrix, just as they would if they were written out.
+fn as_rows(values: [Expr]) -> expr.Rows? {
+  var rows = List<expr.Exprs>()
+  for value in values {
+    :list(items) = value else return none
+    rows.push(try expr.Exprs.of(items))
+  }
+
+  expr.Rows.of(rows)
+}
 
 // Does the tree's top operation, if its operands are all numbers.
 fn arithmetic(tree: Expr) -> Ratio? {
   match tree {
     :number(_) | :negation(_) => Ratio.of(tree)
     :call("factorial", [argument]) => (try Ratio.of(argument)).factorial()
-    :name(_) | :call(_, _) | :matrix(_) | :equation(_, _) => none
+    :name(_) | :call(_, _) | :list(_) | :matrix(_) | :equation(_, _) => none
     :power(base, exponent) => (try Ratio.of(base)).to_the(try Ratio.of(exponent))
     :quotient(above, below) => (try Ratio.of(below)).inverse().times(try Ratio.of(above))
     :product(factors) => {

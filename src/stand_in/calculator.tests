@@ -21,6 +21,14 @@ test last_answer {
   "y: x + 1; x: 2; y"          => "x + 1"
   "x = 1 - 4; %*2"             => "(x = -3)*2"
   "1 + 1 = 2"                  => "2 = 2"
+  "[1 + 1, []]*2"              => "[2, []]*2"
+}
+
+test "named lists make the same matrix as its formula does" {
+  var calculator = Calculator()
+  _ = calculator.answer("r: [1, 2]")
+  expect calculator.answer("matrix(r, r)") == calculator.answer("matrix([1, 2], [1, 2])")
+  expect calculator.answer(each("matrix(r, x)", "matrix(r, [1])", "matrix(r, [])")) is :call(_, _)
 }
 
 test "what can't be worked out is refused" {

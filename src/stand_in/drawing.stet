@@ -11,8 +11,8 @@ pub fn draw(tree: Expr) -> Block {
   match tree {
     :number(digits) => word(digits)
     :name(name) => word(name)
-    :call(function, arguments) =>
-      beside([word(function), in_parentheses(separated(arguments.map(draw), ", "))])
+    :call(function, arguments) => beside([word(function), in_parentheses(draw_series(arguments))])
+    :list(items) => beside([word("["), draw_series(items), word("]")])
     :matrix(rows) => grid(rows)
     :power(base, exponent) => raised(draw_base(base), draw(exponent))
     :quotient(above, below) => stacked(draw(above), draw(below))
@@ -54,6 +54,8 @@ fn Block.slice(self, start: Int, end: Int) -> Block {
 }
 
 fn Block.width(self) -> Int { @rows[0].size }
+
+fn draw_series(trees: [Expr]) -> Block { separated(trees.map(draw), ", ") }
 
 fn draw_side(tree: Expr) -> Block {
   if tree is :equation(_, _) { in_parentheses(draw(tree)) } else { draw(tree) }

@@ -25,6 +25,10 @@ test "an equation is in parentheses beside another operand" {
   expect drawn("(x = -3)*2 = (f(a = b) = c)") == "(x = - 3) 2 = (f(a = b) = c)"
 }
 
+test "a list's brackets are one row high" {
+  expect drawn("[x = 1/2, [], matrix([a])]") == "     1\n[x = -, [], [ a ]]\n     2"
+}
+
 test "two different towers look the same" { expect drawn("(a/b)/c") == drawn("a/(b/c)") }
 
 test "a picture wraps only if it's wider than the window" {
