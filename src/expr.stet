@@ -14,6 +14,7 @@ pub type Name = Text
 pub type Expr =
   | number(Digits)
   | name(Name)
+  | subscripted(name: Name, subscripts: Exprs)
   | call(function: Name, arguments: Exprs)
   | list(List<Expr>)
   | matrix(Rows)
@@ -35,7 +36,7 @@ pub spec fn integers(tree: Expr) -> [Digits] {
   match tree {
     :number(digits) => [digits]
     :name(_) => []
-    :call(_, arguments) => integers_in_all(arguments)
+    :subscripted(_, inside) | :call(_, inside) => integers_in_all(inside)
     :list(items) => integers_in_all(items)
     :product(factors) => integers_in_all(factors)
     :matrix(rows) => integers_in_rows(rows)

@@ -28,7 +28,7 @@ fn binding(tree: Expr) -> Binding {
     :negation(_) => :negation
     :product(_) | :quotient(_, _) => :product
     :power(_, _) => :power
-    :number(_) | :name(_) | :call(_, _) | :list(_) | :matrix(_) => :atom
+    :number(_) | :name(_) | :subscripted(_, _) | :call(_, _) | :list(_) | :matrix(_) => :atom
   }
 }
 
@@ -40,6 +40,7 @@ pub fn spell(tree: Expr) -> List<Token> {
   match tree {
     :number(digits) => [:number(digits)]
     :name(name) => [:name(name)]
+    :subscripted(name, subscripts) => [Token.name(name)] + bracketed(subscripts)
     :call(function, arguments) =>
       [Token.name(function)] + parenthesized(series(arguments, :comma, :equation))
     :list(items) => bracketed(items)

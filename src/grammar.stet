@@ -18,6 +18,16 @@ pub fn parse(all: [Token]) -> Expr {
   tree
 }
 
+// Parses formulas that have commas between them, as a list.
+pub fn parse_series(all: [Token]) -> Expr {
+  claim if succeeds { integers(result) == integers_in(all) }
+
+  var parser = Parser { rest: all }
+  items = parser.series()
+  if not parser.rest.is_empty() { fail BadSyntax {} }
+  :list(items)
+}
+
 type Parser { rest: [Token] }
 
 // Whether these are the integers that the parser passed on its way from `before` to `now`.
@@ -106,6 +116,7 @@ fn Parser.atom(edit self) -> Expr {
   inside: Expr = match token {
     :number(digits) => return :number(digits)
     :name(name) => {
+      if @eat(:open_row) { return :subscripted(name, @items()) }
       if not @eat(:open) { return :name(name) }
       if name == "matrix" and @rest is [:mark(:open_row), ..] {
         :matrix(@rows())

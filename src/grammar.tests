@@ -14,6 +14,7 @@ test respelled {
   "(a=b)=-(c=d)"             => "(a = b) = -(c = d)"
   "f((a=b),matrix([(c=d)]))" => "f(a = b, matrix([c = d]))"
   "[[a],[],(b=c)]-[d]^2"     => "[[a], [], b = c] - [d]^2"
+  "a[1,(n+1)]^b[i]-c"        => "a[1, n + 1]^b[i] - c"
 }
 
 test "a line that isn't one formula is refused" {
@@ -22,7 +23,9 @@ test "a line that isn't one formula is refused" {
 }
 
 test "a new form that's incomplete or doubled is refused" {
-  expect parse_text(each("a = b = c", "a =", "[a", "[a,]", "[,]")) fails BadSyntax {}
+  expect parse_text(
+    each("a = b = c", "a =", "[a", "[a,]", "[,]", "a[]", "a[1][2]", "(a)[1]", "2[1]", "a[1](x)")
+  ) fails BadSyntax {}
 }
 
 test "endless nesting is refused" { expect parse_text("(".repeat(5000)) fails TooDeep {} }

@@ -9,8 +9,11 @@ import ./picture { Picture }
 import ./region { Region }
 import ./tokens { BadSyntax, Mark, Token }
 
-// A part is a formula in its own right, such as a numerator, that has yet to be read.
-pub type Piece = token(Token) | part(Region)
+// A part has a baseline of its own, and has yet to be read.
+pub type Piece = token(Token) | part(Region, Role)
+
+// An operand is one formula, such as a numerator. Subscripts may be several, with commas between.
+pub type Role = operand | subscripts
 
 // Each integer that begins in the region is one of the pieces, or begins in one of the parts.
 pub spec fn covers(pieces: [Piece], picture: Picture, region: Region) -> Bool {
@@ -18,7 +21,7 @@ pub spec fn covers(pieces: [Piece], picture: Picture, region: Region) -> Bool {
     every column in region.left..region.right {
       if picture.integer_at(row, column) is some(digits) {
         pieces.has(:token(:number(digits)))
-          or any piece in pieces { piece is :part(area) and area.has(row, column) }
+          or any piece in pieces { piece is :part(area, _) and area.has(row, column) }
       }
     }
   }
@@ -63,7 +66,7 @@ type Walk {
 
 fn Walk.step(edit self) {
   match @picture.at(@baseline, @column) {
-    ' ' => @gap_or_exponent()
+    ' ' => @gap()
     '-' => @minus_or_fraction()
     '[' => @matrix_or_list()
     ']' => @end_of_list()
@@ -73,7 +76,7 @@ fn Walk.step(edit self) {
     ',' => @symbol(:comma)
     ')' => @symbol(:close)
     '(' => {
-      is_call = @pieces.last() is some(:token(:name(_))) and not @follows_gap()
+      is_call = @follows_name() and not @follows_gap()
       if not is_call { @begin_operand() }
       @symbol(:open)
     }
@@ -103,14 +106,21 @@ fn Walk.word(edit self) {
   @column = span.right
 }
 
-fn Walk.gap_or_exponent(edit self) {
+// A gap in the baseline may have subscripts under it and an exponent over it.
+fn Walk.gap(edit self) {
   span = @run_of(" ")
-  if not span.below(@baseline).is_blank(@picture) { fail BadSyntax {} }
+  if span.below(@baseline).trimmed(@picture) is some(subscripts) {
+    if not @follows_name() or subscripts.left != span.left or subscripts.top != @baseline + 1 {
+      fail BadSyntax {}
+    }
 
-  if span.trimmed(@picture) is some(exponent) {
+    @pieces.push(:part(subscripts, :subscripts))
+  }
+
+  if span.above(@baseline).trimmed(@picture) is some(exponent) {
     if exponent.left != span.left { fail BadSyntax {} }  // It doesn't touch a base.
     @add(:caret)
-    @pieces.push(:part(exponent))
+    @pieces.push(:part(exponent, :operand))
   }
 
   @column = span.right
@@ -122,9 +132,9 @@ fn Walk.minus_or_fraction(edit self) {
 
   @begin_operand()
   @add(:open)
-  @pieces.push(:part(span.above(@baseline)))
+  @pieces.push(:part(span.above(@baseline), :operand))
   @add(:over)
-  @pieces.push(:part(span.below(@baseline)))
+  @pieces.push(:part(span.below(@baseline), :operand))
   @add(:close)
   @column = span.right
 }
@@ -167,7 +177,7 @@ fn Walk.matrix(edit self, matrix: Region) {
       invariant has_parts(@pieces, cells[..column])
 
       if column > 0 { @add(:comma) }
-      @pieces.push(:part(cell))
+      @pieces.push(:part(cell, :operand))
     }
 
     @add(:close_row)
@@ -183,7 +193,7 @@ fn Walk.matrix(edit self, matrix: Region) {
 }
 
 spec fn has_parts(pieces: [Piece], areas: [Region]) -> Bool {
-  every area in areas { pieces.has(:part(area)) }
+  every area in areas { pieces.has(:part(area, :operand)) }
 }
 
 // Operands that stand side by side are multiplied. If they touch, it's some other notation.
@@ -198,11 +208,12 @@ fn Walk.add(edit self, mark: Mark) { @pieces.push(:token(:mark(mark))) }
 fn Walk.follows_operand(self) -> Bool {
   match @pieces.last() {
     some(:token(token)) => token.ends_operand()
-    some(:part(_)) => true
+    some(:part(_, _)) => true
     none => false
   }
 }
 
+fn Walk.follows_name(self) -> Bool { @pieces.last() is some(:token(:name(_))) }
 fn Walk.follows_gap(self) -> Bool { @region.column(@column - 1).is_blank(@picture) }
 
 // Returns the columns from here on in which the baseline has one of these characters.

@@ -9,6 +9,7 @@ pub spec type Symbol = word(List<u8>) | mark(u8)
 // isn't the shape of (a + b) - c, whose first operand is a chain itself.
 pub spec type Shape =
   | word(List<u8>)
+  | subscripted(name: List<u8>, subscripts: Shape)
   | call(function: List<u8>, arguments: Shape)
   | row(Shape)
   | empty_row
@@ -47,6 +48,8 @@ pub spec fn shape_of(tree: Expr) -> Shape {
   match tree {
     :number(digits) => :word(digits.bytes)
     :name(name) => :word(name.bytes)
+    :subscripted(name, subscripts) =>
+      :subscripted(name.bytes, joined(',', subscripts.map(subscript => shape_of(subscript))))
     :call(function, arguments) =>
       :call(function.bytes, joined(',', arguments.map(argument => shape_of(argument))))
     :list(items) => shape_of_row(items)
@@ -132,6 +135,11 @@ pub spec fn parse_atom(symbols: [Symbol]) -> Parsed? {
 
   match try symbols.first() {
     :word(word) => {
+      if starts_with(symbols[1..], '[') {
+        subscripts = try closed_by(']', parse(symbols[2..], list_level))
+        return Parsed { shape: :subscripted(word, subscripts.shape), rest: subscripts.rest }
+      }
+
       if not starts_with(symbols[1..], '(') {
         return Parsed { shape: :word(word), rest: symbols[1..] }
       }
@@ -173,5 +181,6 @@ pub proof fn reads_as_usual() {
   claim of_text("(a + a)/a".bytes) == joined('/', [joined('+', [a, a]), a])
   claim of_text("a = a + a".bytes) == joined('=', [a, joined('+', [a, a])])
   claim of_text("[[a], []]".bytes) == Shape.row(joined(',', [:row(a), :empty_row]))
+  claim of_text("a[a]^a".bytes) == joined('^', [:subscripted("a".bytes, a), a])
   claim of_text("1 2".bytes) is none
 }

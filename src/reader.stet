@@ -3,7 +3,7 @@
 import ./expr { Digits, Expr, integers }
 import ./formula
 import ./grammar
-import ./layout
+import ./layout { Role }
 import ./picture { Picture }
 import ./region { Region }
 import ./tokens { BadSyntax, Token, integers_in }
@@ -19,7 +19,7 @@ pub fn read_picture(picture: Picture) -> Reading {
   }
 
   var reader = Reader { picture }
-  reader.part(Region.all_of(picture)) catch TooDeep(_) { :unreadable }
+  reader.part(Region.all_of(picture), :operand) catch TooDeep(_) { :unreadable }
 }
 
 pub spec fn has_drawn_integers(tree: Expr, picture: Picture) -> Bool {
@@ -27,8 +27,8 @@ pub spec fn has_drawn_integers(tree: Expr, picture: Picture) -> Bool {
 }
 
 // Without `known`, a tower of equal bars could take exponential time.
-type Reader { picture: read Picture, known: Map<Region, Reading> = Map() }
-  claim every region, reading in @known { keeps_integers(reading, @picture, region) }
+type Reader { picture: read Picture, known: Map<(Region, Role), Reading> = Map() }
+  claim every part, reading in @known { keeps_integers(reading, @picture, part.0) }
 
 spec fn keeps_integers(reading: Reading, picture: Picture, region: Region) -> Bool {
   match reading {
@@ -49,20 +49,21 @@ spec fn are_integers_of(found: [Digits], picture: Picture, region: Region) -> Bo
     }
 }
 
-fn Reader.part(edit self, area: Region) -> Reading {
+// Subscripts are read as a list.
+fn Reader.part(edit self, area: Region, role: Role) -> Reading {
   claim @picture == old @picture
   claim if succeeds { keeps_integers(result, @picture, area) }
   max_depth grammar.max_nesting
 
   region = area.trimmed(@picture) else return :unreadable
-  if @known.get(region) is some(reading) { return reading }
+  if @known.get((region, role)) is some(reading) { return reading }
 
-  reading = @along_any_baseline(region)
-  @known[region] = reading
+  reading = @along_any_baseline(region, role)
+  @known[(region, role)] = reading
   reading
 }
 
-fn Reader.along_any_baseline(edit self, region: Region) -> Reading {
+fn Reader.along_any_baseline(edit self, region: Region, role: Role) -> Reading {
   claim @picture == old @picture
   claim if succeeds { keeps_integers(result, @picture, region) }
 
@@ -70,7 +71,7 @@ fn Reader.along_any_baseline(edit self, region: Region) -> Reading {
 
   var found = Reading.unreadable
   for baseline in layout.possible_baselines(@picture, region) {
-    reading = @along(region, baseline) catch BadSyntax(_) { continue }
+    reading = @along(region, role, baseline) catch BadSyntax(_) { continue }
     :clear(tree) = reading else return reading
     if found is :clear(earlier) and earlier != tree { return :ambiguous(earlier, tree) }
     found = reading
@@ -80,7 +81,7 @@ fn Reader.along_any_baseline(edit self, region: Region) -> Reading {
 }
 
 // The two lists of tokens differ just where a part is ambiguous.
-fn Reader.along(edit self, region: Region, baseline: Int) -> Reading {
+fn Reader.along(edit self, region: Region, role: Role, baseline: Int) -> Reading {
   claim @picture == old @picture
   claim if succeeds { keeps_integers(result, @picture, region) }
 
@@ -95,24 +96,24 @@ fn Reader.along(edit self, region: Region, baseline: Int) -> Reading {
         one.push(token)
         other.push(token)
       }
-      :part(area) => match @part(area) {
+      :part(area, inner) => match @part(area, inner) {
         :unreadable => fail BadSyntax {}
         :clear(tree) => {
-          one.append(as_operand(tree))
-          other.append(as_operand(tree))
+          one.append(spell_as(inner, tree))
+          other.append(spell_as(inner, tree))
         }
         :ambiguous(first, second) => {
-          one.append(as_operand(first))
-          other.append(as_operand(second))
+          one.append(spell_as(inner, first))
+          other.append(spell_as(inner, second))
         }
       }
     }
   }
 
   if one == other {
-    :clear(grammar.parse(one))
+    :clear(parse_as(role, one))
   } else {
-    :ambiguous(grammar.parse(one), grammar.parse(other))
+    :ambiguous(parse_as(role, one), parse_as(role, other))
   }
 }
 
@@ -120,9 +121,21 @@ spec fn stands_for(found: [Digits], pieces: [layout.Piece], picture: Picture) ->
   (every digits in found { picture.has_integer(digits) }) and every piece in pieces {
     match piece {
       :token(token) => if token is :number(digits) { found.has(digits) } else { true }
-      :part(area) => are_integers_of(found, picture, area)
+      :part(area, _) => are_integers_of(found, picture, area)
     }
   }
 }
 
-fn as_operand(tree: Expr) -> List<Token> { formula.parenthesized(formula.spell(tree)) }
+fn parse_as(role: Role, all: [Token]) -> Expr {
+  match role {
+    :operand => grammar.parse(all)
+    :subscripts => grammar.parse_series(all)
+  }
+}
+
+fn spell_as(role: Role, tree: Expr) -> List<Token> {
+  match role {
+    :operand => formula.parenthesized(formula.spell(tree))
+    :subscripts => formula.spell(tree)
+  }
+}

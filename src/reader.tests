@@ -104,10 +104,42 @@ test "lists may be nested as deeply as parentheses, and deeper ones are given up
   expect formula_in("[".repeat(30_000) + "]".repeat(each(0, 30_000))) == "unreadable"
 }
 
+test "subscripts hang from the column after their name" {
+  expect formula_in("x| 1") == "x[1]"
+  expect formula_in("a         b| 1, n + 1  j") == "a[1, n + 1]*b[j]"
+  expect formula_in("a| k|  2") == "a[k[2]]"
+  expect formula_in("x|  2| n") == "x[n^2]"
+  expect formula_in(" a|  i|x") == "x^a[i]"
+  expect formula_in("a| [i], j = 1") == "a[[i], j = 1]"
+  expect formula_in("a| b| -| c| -| d") == "a[b/(c/d)] or a[(b/c)/d]"
+  expect formula_in("a| b| -, 1| c| -| d") == "a[b/(c/d), 1]"
+}
+
+test "what follows subscripts and their exponent comes after the longer of the two" {
+  expect formula_in(" n + 1|x      y| i") == "x[i]^(n + 1)*y"
+  expect formula_in(" 2|a     - (b)| 1, 2") == "a[1, 2]^2 - b"
+}
+
+test "subscripts that don't hang from a name aren't read" {
+  rows = each(
+    "a|  i",
+    "(a + b)|       i",
+    "f(x)|    i",
+    "[a]|   i",
+    "         b|a      + -|         c|         -| i       d",
+    "  2|a| i",
+    "a + b| ijk",
+    "a (x)| i",
+    "a| i,",
+    "a| i] + [j",
+  )
+  expect formula_in(rows) == "unreadable"
+}
+
 test "no stray ink is passed over" {
   rows = each(
     "",
-    "x| 1",
+    "2| 1",
     "  2|x",
     " 2||x",
     "123|456",
@@ -147,7 +179,12 @@ fn small_trees(most: Int) -> List<List<Expr>> {
   for size in 1..=most {
     var trees = List<Expr>()
     for inner in by_size[size - 1] {
-      trees.append([:negation(inner), :call("a", [inner]), :list([inner])])
+      trees.append([
+        :negation(inner),
+        :call("a", [inner]),
+        :list([inner]),
+        :subscripted("a", [inner]),
+      ])
     }
 
     for left_size in 0..size {

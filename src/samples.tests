@@ -23,6 +23,8 @@ pub type Step =
   | empty_list
   | list
   | list_two
+  | subscript
+  | subscript_two
 
 pub type Steps = List<Step> where it.size <= 40
 
@@ -65,5 +67,7 @@ fn Stack.apply(edit self, step: Step) -> Expr {
     :empty_list => :list([])
     :list => :list([@pop()])
     :list_two => :list([@pop(), @pop()])
+    :subscript => :subscripted("u", [@pop()])
+    :subscript_two => :subscripted("beta", [@pop(), @pop()])
   }
 }

@@ -9,7 +9,7 @@ import ./meaning {
 // The tightest level at which a shape needs no parentheses.
 pub spec fn tightness(shape: Shape) -> Int {
   match shape {
-    :word(_) | :call(_, _) | :row(_) | :empty_row => atom_level
+    :word(_) | :subscripted(_, _) | :call(_, _) | :row(_) | :empty_row => atom_level
     :negation(_) => negation_level
     :chain(_, rest) => if rest.first() is some(link) { level_of(link.operator) } else { -1 }
   }
@@ -18,6 +18,7 @@ pub spec fn tightness(shape: Shape) -> Int {
 pub spec fn bare(shape: Shape) -> [Symbol] {
   match shape {
     :word(word) => [Symbol.word(word)]
+    :subscripted(name, subscripts) => [Symbol.word(name)] + enclosed('[', bare(subscripts), ']')
     :call(function, arguments) => [Symbol.word(function)] + enclosed('(', bare(arguments), ')')
     :row(cells) => enclosed('[', bare(cells), ']')
     :empty_row => enclosed('[', [], ']')
@@ -82,7 +83,7 @@ proof fn separated_by_links(operator: u8, operands: [Shape]) {
 
 // Whether what comes next can't continue a formula at this level.
 spec fn stops(rest: [Symbol], level: Int) -> Bool {
-  rest.size == 0 or (rest[0] is :mark(mark) and mark != '(' and level_of(mark) < level)
+  rest.size == 0 or (rest[0] is :mark(mark) and mark is not '(' | '[' and level_of(mark) < level)
 }
 
 spec data Next { symbols: List<Symbol> }  // An `every` over a bare List would limit its size.
@@ -192,6 +193,18 @@ proof fn call_reads_back(function: [u8], arguments: Shape) {
   }
 }
 
+proof fn subscripted_reads_back(name: [u8], subscripts: Shape) {
+  require reads_back(subscripts) and tightness(subscripts) >= list_level
+  claim reads_back(:subscripted(name, subscripts))
+
+  shape = Shape.subscripted(name, subscripts)
+  prove every next: Next {
+    parse(bare(shape) + next.symbols, atom_level) == Parsed { shape, rest: next.symbols }
+  } by {
+    bare_reads_back(subscripts, list_level, [Symbol.mark(']')] + next.symbols)
+  }
+}
+
 proof fn row_reads_back(cells: Shape) {
   require reads_back(cells) and tightness(cells) >= list_level
   claim reads_back(:row(cells))
@@ -234,6 +247,11 @@ pub proof fn tree_reads_back(tree: Expr) {
   match tree {
     :number(digits) => word_reads_back(digits.bytes)
     :name(name) => word_reads_back(name.bytes)
+    :subscripted(name, items) => {
+      prove every item in items { is_sound_operand(shape_of(item)) } by { tree_reads_back(item) }
+      joined_reads_back(',', items.map(item => shape_of(item)))
+      subscripted_reads_back(name.bytes, meaning.joined(',', items.map(item => shape_of(item))))
+    }
     :call(function, arguments) => {
       prove every argument in arguments { is_sound_operand(shape_of(argument)) } by {
         tree_reads_back(argument)
@@ -315,7 +333,8 @@ pub proof fn words_are_apart(shape: Shape) {
 
   match shape {
     :word(_) | :empty_row => {}
-    :call(_, inside) | :row(inside) | :negation(inside) => words_are_apart(inside)
+    :subscripted(_, inside) | :call(_, inside) | :row(inside) | :negation(inside) =>
+      words_are_apart(inside)
     :chain(first, rest) => {
       words_are_apart(first)
       prove every link in rest { has_words_apart(bare(link.operand)) } by {

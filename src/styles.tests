@@ -76,17 +76,22 @@ fn Style.draw(self, tree: Expr) -> Art {
   match tree {
     :number(digits) => text(digits)
     :name(name) => text(name)
+    :subscripted(name, subscripts) => {
+      var art = text(name)
+      lowered = @series(subscripts)
+      art.place(lowered, 1 - lowered.top(), art.width)
+      art
+    }
     :call(function, arguments) => in_line([text("{function}("), @series(arguments), text(")")])
     :list(items) => in_line([text("["), @series(items), text("]")])
     :matrix(rows) => @matrix(rows)
     :power(base, exponent) => {
-      var art =
-        @grouped(base, base is not :number(_) | :name(_) | :call(_, _) | :list(_) | :matrix(_))
+      var art = @base(base)
       raised = @draw(exponent)
       art.place(
         raised,
         (if @raises_above_base { art.top() } else { 0 }) - 1 - raised.bottom(),
-        art.width,
+        if base is :subscripted(name, _) { name.size } else { art.width },
       )
       art
     }
@@ -134,6 +139,13 @@ fn Style.series(self, trees: [Expr]) -> Art {
   }
 
   art
+}
+
+fn Style.base(self, tree: Expr) -> Art {
+  @grouped(
+    tree,
+    tree is not :number(_) | :name(_) | :subscripted(_, _) | :call(_, _) | :list(_) | :matrix(_),
+  )
 }
 
 fn Style.side(self, tree: Expr) -> Art { @grouped(tree, tree is :equation(_, _)) }

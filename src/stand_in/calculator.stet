@@ -7,6 +7,8 @@ import ./ratio { Ratio }
 
 pub type Calculator { values: Map<Text, Expr> }
 
+pub data NoSuchItem {}
+
 pub fn Calculator.new() -> Calculator { Calculator { values: Map() } }
 
 // Answers a formula, or an assignment such as `n: n + 1`. The answer is then the value of `%`.
@@ -26,6 +28,11 @@ pub fn Calculator.answer(edit self, statement: Str) -> Expr {
 fn Calculator.evaluate(self, tree: Expr) -> Expr {
   inner: Expr = match tree {
     :name(name) => return @values.get(name) else tree
+    :subscripted(name, subscripts) => {
+      places = @evaluate_all(subscripts)
+      value = @values.get(name) else return :subscripted(name, places)
+      return item_of(value, places) else fail NoSuchItem {}
+    }
     :number(_) => tree
     :call(function, arguments) => {
       values = @evaluate_all(arguments)
@@ -50,6 +57,13 @@ fn Calculator.evaluate(self, tree: Expr) -> Expr {
 
 fn Calculator.evaluate_all(self, trees: [Expr]) -> List<Expr> { trees.map(tree => @evaluate(tree)) }
 
+// The first item of a list is at place 1.
+fn item_of(value: Expr, places: [Expr]) -> Expr? {
+  :list(items) = value else return none
+  [:number(place)] = places else return none
+  try items.get((try place.to_int()) - 1)
+}
+
 // Lists that come from names make a matrix, just as they would if they were written out.
 fn as_rows(values: [Expr]) -> expr.Rows? {
   var rows = List<expr.Exprs>()
@@ -66,7 +80,7 @@ fn arithmetic(tree: Expr) -> Ratio? {
   match tree {
     :number(_) | :negation(_) => Ratio.of(tree)
     :call("factorial", [argument]) => (try Ratio.of(argument)).factorial()
-    :name(_) | :call(_, _) | :list(_) | :matrix(_) | :equation(_, _) => none
+    :name(_) | :subscripted(_, _) | :call(_, _) | :list(_) | :matrix(_) | :equation(_, _) => none
     :power(base, exponent) => (try Ratio.of(base)).to_the(try Ratio.of(exponent))
     :quotient(above, below) => (try Ratio.of(below)).inverse().times(try Ratio.of(above))
     :product(factors) => {

@@ -9,19 +9,21 @@ fn last_answer(statements: Str) -> Text {
 }
 
 test last_answer {
-  "1/2 - 5/6"                  => "-1/3"
-  "(-2/3)^-3"                  => "-27/8"
-  "0/-4 + 007"                 => "7"
-  "(-1)^2000001"               => "-1"
-  "2^100"                      => "1267650600228229401496703205376"
-  "factorial(25)/factorial(0)" => "15511210043330985984000000"
-  "2^(2/4) + factorial(n)"     => "2^(1/2) + factorial(n)"
-  "matrix([2*3, x^(1 + 1)])"   => "matrix([6, x^2])"
-  "n: 1; n: n + 1; %*n"        => "4"
-  "y: x + 1; x: 2; y"          => "x + 1"
-  "x = 1 - 4; %*2"             => "(x = -3)*2"
-  "1 + 1 = 2"                  => "2 = 2"
-  "[1 + 1, []]*2"              => "[2, []]*2"
+  "1/2 - 5/6"                          => "-1/3"
+  "(-2/3)^-3"                          => "-27/8"
+  "0/-4 + 007"                         => "7"
+  "(-1)^2000001"                       => "-1"
+  "2^100"                              => "1267650600228229401496703205376"
+  "factorial(25)/factorial(0)"         => "15511210043330985984000000"
+  "2^(2/4) + factorial(n)"             => "2^(1/2) + factorial(n)"
+  "matrix([2*3, x^(1 + 1)])"           => "matrix([6, x^2])"
+  "n: 1; n: n + 1; %*n"                => "4"
+  "y: x + 1; x: 2; y"                  => "x + 1"
+  "x = 1 - 4; %*2"                     => "(x = -3)*2"
+  "1 + 1 = 2"                          => "2 = 2"
+  "[1 + 1, []]*2"                      => "[2, []]*2"
+  "a[k[1 + 1]]"                        => "a[k[2]]"
+  "l: [x, [y, z]]; y: 1; l[4/2]; %[1]" => "y"
 }
 
 test "named lists make the same matrix as its formula does" {
@@ -31,10 +33,16 @@ test "named lists make the same matrix as its formula does" {
   expect calculator.answer(each("matrix(r, x)", "matrix(r, [1])", "matrix(r, [])")) is :call(_, _)
 }
 
+test "a name that has a value has no subscripts but the places in its list" {
+  place = each("0", "3", "-1", "1/2", "n", "1, 1", "[1]", "10^30")
+  expect last_answer("l: [a, b]; l[{place}]") fails NoSuchItem {}
+  expect last_answer("l: {each("2", "x", "[]", "matrix([a])")}; l[1]") fails NoSuchItem {}
+}
+
 test "what can't be worked out is refused" {
   expect last_answer(each("1/0", "x/(1 - 1)", "0^-1")) fails ratio.Undefined.division_by_zero
   expect last_answer(each("9^9^9", "2^2^99", "factorial(10^9)")) fails ratio.Undefined.too_large
-  expect last_answer("2: 3") fails BadSyntax {}
+  expect last_answer(each("2: 3", "a[1]: 2")) fails BadSyntax {}
 }
 
 test "a power that stays small is worked out, however large its exponent" {

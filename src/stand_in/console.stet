@@ -1,7 +1,7 @@
 // A small stand-in for the old algebra console, for practice.
 import io
 import ../tokens { BadSyntax }
-import ./calculator { Calculator }
+import ./calculator { Calculator, NoSuchItem }
 import ./drawing
 import ./ratio
 
@@ -22,6 +22,7 @@ fn respond(edit calculator: Calculator, line: Str) -> Text {
     return match e {
       BadSyntax(_) => "***** syntax error"
       TooDeep(_) => "***** nested too deeply"
+      NoSuchItem(_) => "***** no such item"
       ratio.Undefined(reason) => "***** {reason.message}"
     }
   }

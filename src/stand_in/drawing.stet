@@ -11,9 +11,12 @@ pub fn draw(tree: Expr) -> Block {
   match tree {
     :number(digits) => word(digits)
     :name(name) => word(name)
+    :subscripted(name, subscripts) => beside([word(name), lowered(draw_series(subscripts))])
     :call(function, arguments) => beside([word(function), in_parentheses(draw_series(arguments))])
     :list(items) => beside([word("["), draw_series(items), word("]")])
     :matrix(rows) => grid(rows)
+    :power(:subscripted(name, subscripts), exponent) =>
+      beside([word(name), scripts(draw(exponent), draw_series(subscripts))])
     :power(base, exponent) => raised(draw_base(base), draw(exponent))
     :quotient(above, below) => stacked(draw(above), draw(below))
     :product(factors) => separated(factors.map(draw_factor), " ")
@@ -117,6 +120,15 @@ fn centered(take block: Block, width: Int) -> Block {
 // The exponent's bottom row is just above the baseline of its base.
 fn raised(take base: Block, exponent: Block) -> Block {
   beside([base, Block { rows: exponent.rows, baseline: exponent.rows.size }])
+}
+
+fn lowered(subscripts: Block) -> Block { Block { rows: subscripts.rows, baseline: -1 } }
+
+// An exponent starts in the same column as the subscripts under it.
+fn scripts(exponent: Block, subscripts: Block) -> Block {
+  width = max(exponent.width(), subscripts.width())
+  rows = exponent.rows + [""] + subscripts.rows
+  Block { rows: rows.map(row => row.pad_end(width)), baseline: exponent.rows.size }
 }
 
 // The bar is no longer than it has to be, so (a/b)/c and a/(b/c) look the same.

@@ -29,6 +29,15 @@ test "a list's brackets are one row high" {
   expect drawn("[x = 1/2, [], matrix([a])]") == "     1\n[x = -, [], [ a ]]\n     2"
 }
 
+test "subscripts are lowered, under any exponent" {
+  expect drawn("a[1, 2]^2*x[i]^(n + 1)*v[k^2]") == """
+     2     n + 1
+    a     x      v
+     1, 2  i       2
+                  k
+    """
+}
+
 test "two different towers look the same" { expect drawn("(a/b)/c") == drawn("a/(b/c)") }
 
 test "a picture wraps only if it's wider than the window" {
