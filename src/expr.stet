@@ -18,6 +18,7 @@ pub type Expr =
   | call(function: Name, arguments: Exprs)
   | list(List<Expr>)
   | matrix(Rows)
+  | factorial(Expr)
   | power(base: Expr, exponent: Expr)
   | quotient(numerator: Expr, denominator: Expr)
   | product(Factors)
@@ -42,7 +43,7 @@ pub spec fn integers(tree: Expr) -> [Digits] {
     :matrix(rows) => integers_in_rows(rows)
     :power(left, right) | :quotient(left, right) | :equation(left, right) =>
       integers(left) + integers(right)
-    :negation(value) => integers(value)
+    :factorial(value) | :negation(value) => integers(value)
     :sum(first, rest) => integers(first) + integers_in_terms(rest)
   }
 }

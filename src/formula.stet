@@ -17,7 +17,9 @@ pub fn write(tree: Expr) -> Text {
 // How tightly an expression holds together, loosest first.
 type Binding = equation | sum | negation | product | power | atom
 
-spec fn level(tightness: Binding) -> Int { meaning.equation_level + Int(tightness) }
+spec fn level(tightness: Binding) -> Int {
+  if tightness is :atom { meaning.atom_level } else { meaning.equation_level + Int(tightness) }
+}
 
 fn binding(tree: Expr) -> Binding {
   claim level(result) == spelling.tightness(shape_of(tree))
@@ -27,7 +29,7 @@ fn binding(tree: Expr) -> Binding {
     :sum(_, _) => :sum
     :negation(_) => :negation
     :product(_) | :quotient(_, _) => :product
-    :power(_, _) => :power
+    :power(_, _) | :factorial(_) => :power
     :number(_) | :name(_) | :subscripted(_, _) | :call(_, _) | :list(_) | :matrix(_) => :atom
   }
 }
@@ -45,6 +47,7 @@ pub fn spell(tree: Expr) -> List<Token> {
       [Token.name(function)] + parenthesized(series(arguments, :comma, :equation))
     :list(items) => bracketed(items)
     :matrix(rows) => [Token.name("matrix")] + parenthesized(matrix_rows(rows))
+    :factorial(value) => operand(value, :atom) + [:mark(:bang)]
     :power(base, exponent) => operand(base, :atom) + [:mark(:caret)] + operand(exponent, :atom)
     :quotient(above, below) => operand(above, :power) + [:mark(:over)] + operand(below, :power)
     :product(factors) => series(factors, :times, :power)

@@ -104,7 +104,8 @@ fn Parser.factor(edit self) -> Expr {
   max_depth max_nesting
 
   if @eat(:minus) { return :negation(@factor()) }
-  base = @atom()
+  var base = @atom()
+  if @eat(:bang) { base = :factorial(base) }
   if @eat(:caret) { :power(base, @factor()) } else { base }
 }
 

@@ -15,6 +15,8 @@ test respelled {
   "f((a=b),matrix([(c=d)]))" => "f(a = b, matrix([c = d]))"
   "[[a],[],(b=c)]-[d]^2"     => "[[a], [], b = c] - [d]^2"
   "a[1,(n+1)]^b[i]-c"        => "a[1, n + 1]^b[i] - c"
+  "-n!^2 + 2^n! - x/n!"      => "-(n!)^2 + 2^(n!) - x/n!"
+  "(2^n)!*(n!)!*(-n)!*f(n)!" => "(2^n)!*(n!)!*(-n)!*f(n)!"
 }
 
 test "a line that isn't one formula is refused" {
@@ -24,7 +26,20 @@ test "a line that isn't one formula is refused" {
 
 test "a new form that's incomplete or doubled is refused" {
   expect parse_text(
-    each("a = b = c", "a =", "[a", "[a,]", "[,]", "a[]", "a[1][2]", "(a)[1]", "2[1]", "a[1](x)")
+    each(
+      "a = b = c",
+      "a =",
+      "[a",
+      "[a,]",
+      "[,]",
+      "a[]",
+      "a[1][2]",
+      "(a)[1]",
+      "2[1]",
+      "a[1](x)",
+      "n!!",
+      "2^n!!",
+    )
   ) fails BadSyntax {}
 }
 

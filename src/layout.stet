@@ -74,6 +74,11 @@ fn Walk.step(edit self) {
     '+' => @symbol(:plus)
     '*' => @symbol(:times)
     ',' => @symbol(:comma)
+    '!' => {
+      // The parser would give it to the exponent, though it's drawn after the whole power.
+      if @follows_exponent() or @follows_gap() { fail BadSyntax {} }
+      @symbol(:bang)
+    }
     ')' => @symbol(:close)
     '(' => {
       is_call = @follows_name() and not @follows_gap()
@@ -214,6 +219,7 @@ fn Walk.follows_operand(self) -> Bool {
 }
 
 fn Walk.follows_name(self) -> Bool { @pieces.last() is some(:token(:name(_))) }
+fn Walk.follows_exponent(self) -> Bool { @pieces is [.., :token(:mark(:caret)), :part(_, _)] }
 fn Walk.follows_gap(self) -> Bool { @region.column(@column - 1).is_blank(@picture) }
 
 // Returns the columns from here on in which the baseline has one of these characters.

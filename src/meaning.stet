@@ -13,6 +13,7 @@ pub spec type Shape =
   | call(function: List<u8>, arguments: Shape)
   | row(Shape)
   | empty_row
+  | factorial(Shape)
   | negation(Shape)
   | chain(first: Shape, rest: List<Link>)
 
@@ -25,7 +26,8 @@ pub const sum_level = 2
 pub const negation_level = 3
 pub const product_level = 4
 pub const power_level = 5
-pub const atom_level = 6
+pub const factorial_level = 6
+pub const atom_level = 7
 
 pub spec fn level_of(operator: u8) -> Int {
   match operator {
@@ -34,6 +36,7 @@ pub spec fn level_of(operator: u8) -> Int {
     '+' | '-' => sum_level
     '*' | '/' => product_level
     '^' => power_level
+    '!' => factorial_level
     else => -1
   }
 }
@@ -54,6 +57,7 @@ pub spec fn shape_of(tree: Expr) -> Shape {
       :call(function.bytes, joined(',', arguments.map(argument => shape_of(argument))))
     :list(items) => shape_of_row(items)
     :matrix(rows) => :call("matrix".bytes, joined(',', rows.map(row => shape_of_row(row))))
+    :factorial(value) => :factorial(shape_of(value))
     :power(base, exponent) => joined('^', [shape_of(base), shape_of(exponent)])
     :quotient(above, below) => joined('/', [shape_of(above), shape_of(below)])
     :product(factors) => joined('*', factors.map(factor => shape_of(factor)))
@@ -112,6 +116,11 @@ pub spec fn parse(symbols: [Symbol], level: Int) -> Parsed? {
   }
 
   first = try parse(symbols, level + 1)
+  if level == factorial_level {
+    if not starts_with(first.rest, '!') { return first }
+    return Parsed { shape: :factorial(first.shape), rest: first.rest[1..] }
+  }
+
   more = try parse_links(first.rest, level)
   Parsed { shape: chained(first.shape, more.links), rest: more.rest }
 }
@@ -182,5 +191,7 @@ pub proof fn reads_as_usual() {
   claim of_text("a = a + a".bytes) == joined('=', [a, joined('+', [a, a])])
   claim of_text("[[a], []]".bytes) == Shape.row(joined(',', [:row(a), :empty_row]))
   claim of_text("a[a]^a".bytes) == joined('^', [:subscripted("a".bytes, a), a])
+  claim of_text("a^a!".bytes) == joined('^', [a, :factorial(a)])
+  claim of_text("a!!".bytes) is none
   claim of_text("1 2".bytes) is none
 }

@@ -136,6 +136,18 @@ test "subscripts that don't hang from a name aren't read" {
   expect formula_in(rows) == "unreadable"
 }
 
+test "a factorial is of the operand that it touches, and may have an exponent" {
+  expect formula_in("(n + 1)! k! - 1") == "(n + 1)!*k! - 1"
+  expect formula_in("  2|n!") == "(n!)^2"
+  expect formula_in(" n!|2") == "2^(n!)"
+  expect formula_in("  n|(2 )!") == "(2^n)!"
+  expect formula_in("(n!)!") == "(n!)!"
+  expect formula_in("x|--|n!") == "x/n!"
+  expect formula_in("a !| i") == "a[i]!"
+  expect formula_in(each("n!!", " n|2 !", " n|2  !", " 2|a  !| ij", "!", "n!k", "n !", "a != b"))
+    == "unreadable"
+}
+
 test "no stray ink is passed over" {
   rows = each(
     "",
@@ -184,6 +196,7 @@ fn small_trees(most: Int) -> List<List<Expr>> {
         :call("a", [inner]),
         :list([inner]),
         :subscripted("a", [inner]),
+        :factorial(inner),
       ])
     }
 

@@ -25,6 +25,7 @@ pub type Step =
   | list_two
   | subscript
   | subscript_two
+  | factorial
 
 pub type Steps = List<Step> where it.size <= 40
 
@@ -69,5 +70,6 @@ fn Stack.apply(edit self, step: Step) -> Expr {
     :list_two => :list([@pop(), @pop()])
     :subscript => :subscripted("u", [@pop()])
     :subscript_two => :subscripted("beta", [@pop(), @pop()])
+    :factorial => :factorial(@pop())
   }
 }

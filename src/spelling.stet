@@ -3,13 +3,14 @@
 import ./expr { Expr }
 import ./meaning {
   Link, Links, Parsed, Shape, Symbol, atom_level, equation_level, level_of, list_level,
-  negation_level, parse, parse_links, product_level, shape_of, sum_level,
+  negation_level, parse, parse_links, power_level, product_level, shape_of, sum_level,
 }
 
 // The tightest level at which a shape needs no parentheses.
 pub spec fn tightness(shape: Shape) -> Int {
   match shape {
     :word(_) | :subscripted(_, _) | :call(_, _) | :row(_) | :empty_row => atom_level
+    :factorial(_) => power_level
     :negation(_) => negation_level
     :chain(_, rest) => if rest.first() is some(link) { level_of(link.operator) } else { -1 }
   }
@@ -22,6 +23,7 @@ pub spec fn bare(shape: Shape) -> [Symbol] {
     :call(function, arguments) => [Symbol.word(function)] + enclosed('(', bare(arguments), ')')
     :row(cells) => enclosed('[', bare(cells), ']')
     :empty_row => enclosed('[', [], ']')
+    :factorial(value) => grouped(bare(value), value, atom_level) + [Symbol.mark('!')]
     :negation(value) => [Symbol.mark('-')] + grouped(bare(value), value, product_level)
     :chain(first, rest) => grouped(bare(first), first, tightness(shape) + 1)
       + rest.flat_map(link => linked(bare(link.operand), link))
@@ -139,7 +141,9 @@ spec fn are_sound_links(links: [Link], level: Int) -> Bool {
 }
 
 proof fn links_read_back(links: [Link], level: Int, rest: [Symbol]) {
-  require list_level <= level < atom_level and are_sound_links(links, level) and stops(rest, level)
+  require list_level <= level <= power_level
+    and are_sound_links(links, level)
+    and stops(rest, level)
   decreases links.size
   claim parse_links(bare_links(links) + rest, level) == Links { links, rest }
   claim stops(bare_links(links) + rest, level + 1)
@@ -154,7 +158,7 @@ proof fn links_read_back(links: [Link], level: Int, rest: [Symbol]) {
 }
 
 proof fn chain_reads_back(first: Shape, links: [Link], level: Int) {
-  require list_level <= level < atom_level and links.size > 0
+  require list_level <= level <= power_level and links.size > 0
   require is_sound_operand(first) and are_sound_links(links, level)
   claim reads_back(:chain(first, links)) and tightness(:chain(first, links)) == level
 
@@ -170,7 +174,7 @@ proof fn chain_reads_back(first: Shape, links: [Link], level: Int) {
 }
 
 proof fn joined_reads_back(operator: u8, operands: [Shape]) {
-  require level_of(operator) >= list_level and operands.size > 0
+  require list_level <= level_of(operator) <= power_level and operands.size > 0
   require every operand in operands { is_sound_operand(operand) }
   claim reads_back(meaning.joined(operator, operands))
   claim tightness(meaning.joined(operator, operands)) >= min(level_of(operator), equation_level)
@@ -227,6 +231,20 @@ proof fn items_read_back(items: [Expr]) {
   }
 }
 
+proof fn factorial_reads_back(value: Shape) {
+  require is_sound_operand(value)
+  claim reads_back(:factorial(value))
+
+  shape = Shape.factorial(value)
+  prove every next: Next {
+    if stops(next.symbols, power_level) {
+      parse(bare(shape) + next.symbols, power_level) == Parsed { shape, rest: next.symbols }
+    }
+  } by {
+    operand_reads_back(value, atom_level, atom_level, [Symbol.mark('!')] + next.symbols)
+  }
+}
+
 proof fn negation_reads_back(value: Shape) {
   require is_sound_operand(value)
   claim reads_back(:negation(value))
@@ -278,6 +296,10 @@ pub proof fn tree_reads_back(tree: Expr) {
         "matrix".bytes,
         meaning.joined(',', rows.map(row => meaning.shape_of_row(row))),
       )
+    }
+    :factorial(value) => {
+      tree_reads_back(value)
+      factorial_reads_back(shape_of(value))
     }
     :power(base, exponent) => {
       tree_reads_back(base)
@@ -333,8 +355,11 @@ pub proof fn words_are_apart(shape: Shape) {
 
   match shape {
     :word(_) | :empty_row => {}
-    :subscripted(_, inside) | :call(_, inside) | :row(inside) | :negation(inside) =>
-      words_are_apart(inside)
+    :subscripted(_, inside)
+      | :call(_, inside)
+      | :row(inside)
+      | :factorial(inside)
+      | :negation(inside) => words_are_apart(inside)
     :chain(first, rest) => {
       words_are_apart(first)
       prove every link in rest { has_words_apart(bare(link.operand)) } by {

@@ -85,8 +85,9 @@ fn Style.draw(self, tree: Expr) -> Art {
     :call(function, arguments) => in_line([text("{function}("), @series(arguments), text(")")])
     :list(items) => in_line([text("["), @series(items), text("]")])
     :matrix(rows) => @matrix(rows)
+    :factorial(value) => in_line([@base(value), text("!")])
     :power(base, exponent) => {
-      var art = @base(base)
+      var art = if base is :factorial(_) { @draw(base) } else { @base(base) }
       raised = @draw(exponent)
       art.place(
         raised,

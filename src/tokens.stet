@@ -13,6 +13,7 @@ pub table Mark | text: Str {
   times        | "*"
   over         | "/"
   caret        | "^"
+  bang         | "!"
   comma        | ", "
   open         | "("
   close        | ")"
@@ -42,6 +43,7 @@ pub spec fn character(mark: Mark) -> u8 {
     :times => '*'
     :over => '/'
     :caret => '^'
+    :bang => '!'
     :comma => ','
     :open => '('
     :close => ')'
@@ -51,7 +53,7 @@ pub spec fn character(mark: Mark) -> u8 {
 }
 
 pub fn Token.ends_operand(self) -> Bool {
-  self is :number(_) | :name(_) | :mark(:close | :close_row)
+  self is :number(_) | :name(_) | :mark(:close | :close_row | :bang)
 }
 
 pub fn join(tokens: [Token]) -> Text {

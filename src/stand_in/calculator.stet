@@ -41,6 +41,7 @@ fn Calculator.evaluate(self, tree: Expr) -> Expr {
     }
     :list(items) => :list(@evaluate_all(items))
     :matrix(rows) => :matrix(rows.map(row => @evaluate_all(row)))
+    :factorial(value) => :factorial(@evaluate(value))
     :power(base, exponent) => :power(@evaluate(base), @evaluate(exponent))
     :quotient(above, below) => :quotient(@evaluate(above), @evaluate(below))
     :product(factors) => :product(@evaluate_all(factors))
@@ -79,7 +80,7 @@ fn as_rows(values: [Expr]) -> expr.Rows? {
 fn arithmetic(tree: Expr) -> Ratio? {
   match tree {
     :number(_) | :negation(_) => Ratio.of(tree)
-    :call("factorial", [argument]) => (try Ratio.of(argument)).factorial()
+    :factorial(argument) | :call("factorial", [argument]) => (try Ratio.of(argument)).factorial()
     :name(_) | :subscripted(_, _) | :call(_, _) | :list(_) | :matrix(_) | :equation(_, _) => none
     :power(base, exponent) => (try Ratio.of(base)).to_the(try Ratio.of(exponent))
     :quotient(above, below) => (try Ratio.of(below)).inverse().times(try Ratio.of(above))

@@ -24,6 +24,8 @@ test last_answer {
   "[1 + 1, []]*2"                      => "[2, []]*2"
   "a[k[1 + 1]]"                        => "a[k[2]]"
   "l: [x, [y, z]]; y: 1; l[4/2]; %[1]" => "y"
+  "[5!, -3!, 2^3!, (1 - 1)!]"          => "[120, -6, 64, 1]"
+  "(1 - 2)!*(2/4)!"                    => "(-1)!*(1/2)!"
 }
 
 test "named lists make the same matrix as its formula does" {
@@ -41,7 +43,9 @@ test "a name that has a value has no subscripts but the places in its list" {
 
 test "what can't be worked out is refused" {
   expect last_answer(each("1/0", "x/(1 - 1)", "0^-1")) fails ratio.Undefined.division_by_zero
-  expect last_answer(each("9^9^9", "2^2^99", "factorial(10^9)")) fails ratio.Undefined.too_large
+  expect last_answer(
+    each("9^9^9", "2^2^99", "factorial(10^9)", "100000!")
+  ) fails ratio.Undefined.too_large
   expect last_answer(each("2: 3", "a[1]: 2")) fails BadSyntax {}
 }
 

@@ -15,6 +15,7 @@ pub fn draw(tree: Expr) -> Block {
     :call(function, arguments) => beside([word(function), in_parentheses(draw_series(arguments))])
     :list(items) => beside([word("["), draw_series(items), word("]")])
     :matrix(rows) => grid(rows)
+    :factorial(value) => beside([draw_base(value), word("!")])
     :power(:subscripted(name, subscripts), exponent) =>
       beside([word(name), scripts(draw(exponent), draw_series(subscripts))])
     :power(base, exponent) => raised(draw_base(base), draw(exponent))
@@ -73,7 +74,7 @@ fn draw_factor(tree: Expr) -> Block {
 }
 
 fn draw_base(tree: Expr) -> Block {
-  if tree is :power(_, _) | :quotient(_, _) {
+  if tree is :factorial(_) | :power(_, _) | :quotient(_, _) {
     in_parentheses(draw(tree))
   } else {
     draw_factor(tree)

@@ -38,6 +38,10 @@ test "subscripts are lowered, under any exponent" {
     """
 }
 
+test "a factorial's operand has parentheses where a base would" {
+  expect drawn("n!*(n!)!*(n + 1)!*factorial(n)") == "n! (n!)! (n + 1)! factorial(n)"
+}
+
 test "two different towers look the same" { expect drawn("(a/b)/c") == drawn("a/(b/c)") }
 
 test "a picture wraps only if it's wider than the window" {
