@@ -60,6 +60,8 @@ type Walk {
   column: Int,
   pieces: List<Piece> = [],
   open_lists: Int = 0,
+  // For each parenthesis that's open, where its call begins in `pieces`, if that has an exponent.
+  open_parentheses: List<Int?> = [],
 }
   claim covers(@pieces, @picture, Region { ..@region, right: @column })
   claim has_only_drawn_integers(@pieces, @picture)
@@ -79,12 +81,8 @@ fn Walk.step(edit self) {
       if @follows_exponent() or @follows_gap() { fail BadSyntax {} }
       @symbol(:bang)
     }
-    ')' => @symbol(:close)
-    '(' => {
-      is_call = @follows_name() and not @follows_gap()
-      if not is_call { @begin_operand() }
-      @symbol(:open)
-    }
+    '(' => @open_parenthesis()
+    ')' => @close_parenthesis()
     else => @word()
   }
 }
@@ -95,6 +93,28 @@ fn Walk.symbol(edit self, mark: Mark) {
   if not @is_flat(@region.column(@column)) { fail BadSyntax {} }
   @add(mark)
   @column += 1
+}
+
+fn Walk.open_parenthesis(edit self) {
+  proved require @picture.ink(@baseline, @column) == '('
+
+  is_raised = @pieces is [.., :token(:name(_)), :token(:mark(:caret)), :part(_, _)]
+  is_call = (is_raised or @follows_name()) and not @follows_gap()
+  if not is_call { @begin_operand() }
+  @open_parentheses.push(if is_call and is_raised { @pieces.size - 3 } else { none })
+  @symbol(:open)
+}
+
+// An exponent after a function's name moves to the end of the call, so f^2(x) becomes (f(x)^2).
+fn Walk.close_parenthesis(edit self) {
+  proved require @picture.ink(@baseline, @column) == ')'
+
+  @symbol(:close)
+  start = @open_parentheses.pop() else fail BadSyntax {}
+  drawn = @pieces.split_off(start else return)
+  @add(:open)
+  @pieces.append(drawn[..1] + drawn[3..] + drawn[1..3])
+  @add(:close)
 }
 
 fn Walk.word(edit self) {

@@ -148,6 +148,19 @@ test "a factorial is of the operand that it touches, and may have an exponent" {
     == "unreadable"
 }
 
+test "an exponent that fills the gap between a name and its parenthesis belongs to the call" {
+  expect formula_in("   2|sec (x)") == "sec(x)^2"
+  expect formula_in("   2|sec  (x)") == "sec^2*x"
+  expect formula_in("   n + 1|- f     (x, (a + b) y) z") == "-f(x, (a + b)*y)^(n + 1)*z"
+  expect formula_in(" 2  3|f (g (x) + h(y))") == "f(g(x)^3 + h(y))^2"
+  expect formula_in(" 2   3|f (x)") == "(f(x)^2)^3"
+  expect formula_in(" 2|f (x)!") == "(f(x)^2)!"
+  expect formula_in(" 2 a|f (-)|   b|   -|   c") == "f(a/(b/c))^2"
+  expect formula_in(
+    each(" 2|3 (x)", " 2|f (x)| i", " 2|f (x", " 2|f ()", "    2|f(x) (y)", "  2|f (x)")
+  ) == "unreadable"
+}
+
 test "no stray ink is passed over" {
   rows = each(
     "",
@@ -163,7 +176,6 @@ test "no stray ink is passed over" {
     "x < 1",
     "(a",
     "π",
-    "   2|sin (x)",
   )
   expect formula_in(rows) == "unreadable"
 }
@@ -309,6 +321,7 @@ test "every small tree is read back with long bars, stars and tight signs" {
     times: each(:blank, :star),
     signs: each(styles.Signs.all),
     has_tight_minus: true,
+    raises_function: each(false, true),
   }
 
   for trees in small_trees(3) {

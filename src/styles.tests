@@ -24,6 +24,7 @@ pub data Style {
   has_tight_minus: Bool = false,  // -a and not - a
   has_tight_comma: Bool = false,
   raises_above_base: Bool = false,  // Whether an exponent clears the top of a tall base.
+  raises_function: Bool = false,    // Whether a call's exponent comes before its parenthesis.
   has_low_baseline: Bool = false,   // Which of a matrix's two middle rows is its baseline.
   padding: Width = 1,               // The blanks inside a matrix's brackets.
   extra_gap: Width = 0,             // Added to the two blanks between its columns.
@@ -86,6 +87,8 @@ fn Style.draw(self, tree: Expr) -> Art {
     :list(items) => in_line([text("["), @series(items), text("]")])
     :matrix(rows) => @matrix(rows)
     :factorial(value) => in_line([@base(value), text("!")])
+    :power(:call(function, arguments), exponent) if @raises_function =>
+      in_line([@draw(:power(:name(function), exponent)), text("("), @series(arguments), text(")")])
     :power(base, exponent) => {
       var art = if base is :factorial(_) { @draw(base) } else { @base(base) }
       raised = @draw(exponent)
