@@ -4,7 +4,7 @@ pub const digit_chars = ascii_set("0123456789")
 pub const name_chars = ascii_set_where(c => c is 'a'..='z' | 'A'..='Z' | '0'..='9' | '_' | '%')
 
 // An integer stays text from the screen to the formula, so there's no size at which it's rounded.
-pub type Digits = Text where it.size > 0 and it.skip(0, digit_chars) == it.size
+pub type Numeral = Text where it.size > 0 and it.skip(0, digit_chars) == it.size
 
 pub type Name = Text
   where it.size > 0 and not it[0].is_digit() and it.skip(0, name_chars) == it.size
@@ -12,7 +12,7 @@ pub type Name = Text
 // Sums and products are lists, so that a long one isn't a deep tree, and (a + b) + c keeps its
 // parentheses.
 pub type Expr =
-  | number(Digits)
+  | number(Numeral)
   | name(Name)
   | subscripted(name: Name, subscripts: Exprs)
   | call(function: Name, arguments: Exprs)
@@ -32,28 +32,28 @@ pub type Exprs = List<Expr> where it.size > 0
 pub type Factors = List<Expr> where it.size > 1
 pub type Rows = List<Exprs> where it.size > 0 and it.all(row => row.size == it[0].size)
 
-// The integers in a tree, from left to right.
-pub spec fn integers(tree: Expr) -> [Digits] {
+// The numbers in a tree, from left to right.
+pub spec fn numbers(tree: Expr) -> [Numeral] {
   match tree {
-    :number(digits) => [digits]
+    :number(numeral) => [numeral]
     :name(_) => []
-    :subscripted(_, inside) | :call(_, inside) => integers_in_all(inside)
-    :list(items) => integers_in_all(items)
-    :product(factors) => integers_in_all(factors)
-    :matrix(rows) => integers_in_rows(rows)
+    :subscripted(_, inside) | :call(_, inside) => numbers_in_all(inside)
+    :list(items) => numbers_in_all(items)
+    :product(factors) => numbers_in_all(factors)
+    :matrix(rows) => numbers_in_rows(rows)
     :power(left, right) | :quotient(left, right) | :equation(left, right) =>
-      integers(left) + integers(right)
-    :factorial(value) | :negation(value) => integers(value)
-    :sum(first, rest) => integers(first) + integers_in_terms(rest)
+      numbers(left) + numbers(right)
+    :factorial(value) | :negation(value) => numbers(value)
+    :sum(first, rest) => numbers(first) + numbers_in_terms(rest)
   }
 }
 
-pub spec fn integers_in_all(trees: [Expr]) -> [Digits] { trees.flat_map(tree => integers(tree)) }
+pub spec fn numbers_in_all(trees: [Expr]) -> [Numeral] { trees.flat_map(tree => numbers(tree)) }
 
-pub spec fn integers_in_rows(rows: [Exprs]) -> [Digits] {
-  rows.flat_map(row => integers_in_all(row))
+pub spec fn numbers_in_rows(rows: [Exprs]) -> [Numeral] {
+  rows.flat_map(row => numbers_in_all(row))
 }
 
-pub spec fn integers_in_terms(terms: [Term]) -> [Digits] {
-  terms.flat_map(term => integers(term.value))
+pub spec fn numbers_in_terms(terms: [Term]) -> [Numeral] {
+  terms.flat_map(term => numbers(term.value))
 }

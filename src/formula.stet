@@ -2,11 +2,11 @@
 import ./expr { Expr, Term }
 import ./meaning { link_of, shape_of, shape_of_row }
 import ./spelling
-import ./tokens { Token, integers_in, symbols }
+import ./tokens { Token, numbers_in, symbols }
 
 pub fn write(tree: Expr) -> Text {
   // By the usual rules of precedence, the formula has just the tree's grouping, and each of its
-  // integers and names is whole and in its place.
+  // numbers and names is whole and in its place.
   claim meaning.of_text(result) == shape_of(tree)
 
   proof spelling.whole_reads_back(tree)
@@ -37,10 +37,10 @@ fn binding(tree: Expr) -> Binding {
 // Consoles disagree about a^b^c, and people about a/b*c, so neither is ever written.
 pub fn spell(tree: Expr) -> List<Token> {
   claim symbols(result) == spelling.bare(shape_of(tree))
-  claim integers_in(result) == expr.integers(tree)
+  claim numbers_in(result) == expr.numbers(tree)
 
   match tree {
-    :number(digits) => [:number(digits)]
+    :number(numeral) => [:number(numeral)]
     :name(name) => [:name(name)]
     :subscripted(name, subscripts) => [Token.name(name)] + bracketed(subscripts)
     :call(function, arguments) =>
@@ -59,14 +59,14 @@ pub fn spell(tree: Expr) -> List<Token> {
 
 pub fn parenthesized(inside: [Token]) -> List<Token> {
   claim symbols(result) == spelling.enclosed('(', symbols(inside), ')')
-  claim integers_in(result) == integers_in(inside)
+  claim numbers_in(result) == numbers_in(inside)
 
   [Token.mark(:open)] + inside + [:mark(:close)]
 }
 
 fn bracketed(items: [Expr]) -> List<Token> {
   claim symbols(result) == spelling.bare(shape_of_row(items))
-  claim integers_in(result) == expr.integers_in_all(items)
+  claim numbers_in(result) == expr.numbers_in_all(items)
 
   if items.is_empty() { return [:mark(:open_row), :mark(:close_row)] }
   [Token.mark(:open_row)] + series(items, :comma, :equation) + [:mark(:close_row)]
@@ -74,7 +74,7 @@ fn bracketed(items: [Expr]) -> List<Token> {
 
 fn operand(tree: Expr, at_least: Binding) -> List<Token> {
   claim symbols(result) == spelling.as_operand(shape_of(tree), level(at_least))
-  claim integers_in(result) == expr.integers(tree)
+  claim numbers_in(result) == expr.numbers(tree)
 
   if Int(binding(tree)) < Int(at_least) { parenthesized(spell(tree)) } else { spell(tree) }
 }
@@ -85,13 +85,13 @@ fn series(items: [Expr], separator: tokens.Mark, at_least: Binding) -> List<Toke
     or (separator == :times and at_least == :power and items.size > 1)
   claim symbols(result)
     == spelling.bare(meaning.joined(tokens.character(separator), items.map(item => shape_of(item))))
-  claim integers_in(result) == expr.integers_in_all(items)
+  claim numbers_in(result) == expr.numbers_in_all(items)
 
   spec operator = tokens.character(separator)
   spec shapes = items.map(item => shape_of(item))
   var spelled = List<Token>()
   for index, item in items {
-    invariant integers_in(spelled) == expr.integers_in_all(items[..index])
+    invariant numbers_in(spelled) == expr.numbers_in_all(items[..index])
     invariant symbols(spelled) == spelling.separated(operator, shapes[..index])
 
     if index > 0 { spelled.push(:mark(separator)) }
@@ -108,11 +108,11 @@ fn series(items: [Expr], separator: tokens.Mark, at_least: Binding) -> List<Toke
 
 fn signed_terms(terms: [Term]) -> List<Token> {
   claim symbols(result) == spelling.bare_links(terms.map(term => link_of(term)))
-  claim integers_in(result) == expr.integers_in_terms(terms)
+  claim numbers_in(result) == expr.numbers_in_terms(terms)
 
   var spelled = List<Token>()
   for index, term in terms {
-    invariant integers_in(spelled) == expr.integers_in_terms(terms[..index])
+    invariant numbers_in(spelled) == expr.numbers_in_terms(terms[..index])
     invariant symbols(spelled) == spelling.bare_links(terms[..index].map(each => link_of(each)))
 
     spelled.push(:mark(if term.is_subtracted { :minus } else { :plus }))
@@ -125,12 +125,12 @@ fn signed_terms(terms: [Term]) -> List<Token> {
 fn matrix_rows(rows: [expr.Exprs]) -> List<Token> {
   proved require rows.size > 0
   claim symbols(result) == spelling.bare(meaning.joined(',', rows.map(row => shape_of_row(row))))
-  claim integers_in(result) == expr.integers_in_rows(rows)
+  claim numbers_in(result) == expr.numbers_in_rows(rows)
 
   spec shapes = rows.map(row => shape_of_row(row))
   var spelled = List<Token>()
   for index, row in rows {
-    invariant integers_in(spelled) == expr.integers_in_rows(rows[..index])
+    invariant numbers_in(spelled) == expr.numbers_in_rows(rows[..index])
     invariant symbols(spelled) == spelling.separated(',', shapes[..index])
 
     if index > 0 { spelled.push(:mark(:comma)) }

@@ -1,7 +1,7 @@
 // Parses tokens into a tree, with the usual precedence. The tokens come from a typed line, or from
 // the baseline of a picture.
-import ./expr { Expr, Exprs, Rows, Term, integers }
-import ./tokens { BadSyntax, Mark, Token, integers_in }
+import ./expr { Expr, Exprs, Rows, Term, numbers }
+import ./tokens { BadSyntax, Mark, Token, numbers_in }
 
 // Deeper nesting fails with TooDeep, before it can overflow the stack.
 pub const max_nesting = 1000
@@ -9,8 +9,8 @@ pub const max_nesting = 1000
 pub fn parse_text(text: Str) -> Expr { parse(tokens.split(text)) }
 
 pub fn parse(all: [Token]) -> Expr {
-  // The tree has each of the integers, whole and in order, and no others.
-  claim if succeeds { integers(result) == integers_in(all) }
+  // The tree has each of the numbers, whole and in order, and no others.
+  claim if succeeds { numbers(result) == numbers_in(all) }
 
   var parser = Parser { rest: all }
   tree = parser.formula()
@@ -20,7 +20,7 @@ pub fn parse(all: [Token]) -> Expr {
 
 // Parses formulas that have commas between them, as a list.
 pub fn parse_series(all: [Token]) -> Expr {
-  claim if succeeds { integers(result) == integers_in(all) }
+  claim if succeeds { numbers(result) == numbers_in(all) }
 
   var parser = Parser { rest: all }
   items = parser.series()
@@ -30,9 +30,9 @@ pub fn parse_series(all: [Token]) -> Expr {
 
 type Parser { rest: [Token] }
 
-// Whether these are the integers that the parser passed on its way from `before` to `now`.
-spec fn passed(found: [expr.Digits], before: Parser, now: Parser) -> Bool {
-  integers_in(before.rest) == found + integers_in(now.rest)
+// Whether these are the numbers that the parser passed on its way from `before` to `now`.
+spec fn passed(found: [expr.Numeral], before: Parser, now: Parser) -> Bool {
+  numbers_in(before.rest) == found + numbers_in(now.rest)
 }
 
 fn Parser.eat(edit self, mark: Mark) -> Bool {
@@ -49,19 +49,19 @@ fn Parser.need(edit self, mark: Mark) {
 
 // A second = is left unread, so a = b = c is refused.
 fn Parser.formula(edit self) -> Expr {
-  claim if succeeds { passed(integers(result), old self, self) }
+  claim if succeeds { passed(numbers(result), old self, self) }
 
   left = @sum()
   if @eat(:equals) { :equation(left, @sum()) } else { left }
 }
 
 fn Parser.sum(edit self) -> Expr {
-  claim if succeeds { passed(integers(result), old self, self) }
+  claim if succeeds { passed(numbers(result), old self, self) }
 
   first = @term()
   var rest = List<Term>()
   loop {
-    invariant passed(integers(first) + expr.integers_in_terms(rest), old self, self)
+    invariant passed(numbers(first) + expr.numbers_in_terms(rest), old self, self)
 
     is_subtracted = @eat(:minus)
     if not is_subtracted and not @eat(:plus) { break }
@@ -73,17 +73,17 @@ fn Parser.sum(edit self) -> Expr {
 
 // A leading minus covers the whole product, as it does in a picture.
 fn Parser.term(edit self) -> Expr {
-  claim if succeeds { passed(integers(result), old self, self) }
+  claim if succeeds { passed(numbers(result), old self, self) }
 
   if @eat(:minus) { :negation(@product()) } else { @product() }
 }
 
 fn Parser.product(edit self) -> Expr {
-  claim if succeeds { passed(integers(result), old self, self) }
+  claim if succeeds { passed(numbers(result), old self, self) }
 
   var factors: List<Expr> = [@factor()]
   loop {
-    invariant passed(expr.integers_in_all(factors), old self, self)
+    invariant passed(expr.numbers_in_all(factors), old self, self)
 
     if @eat(:times) {
       factors.push(@factor())
@@ -100,7 +100,7 @@ fn product_of(take factors: List<Expr>) -> Expr {
 }
 
 fn Parser.factor(edit self) -> Expr {
-  claim if succeeds { passed(integers(result), old self, self) }
+  claim if succeeds { passed(numbers(result), old self, self) }
   max_depth max_nesting
 
   if @eat(:minus) { return :negation(@factor()) }
@@ -110,12 +110,12 @@ fn Parser.factor(edit self) -> Expr {
 }
 
 fn Parser.atom(edit self) -> Expr {
-  claim if succeeds { passed(integers(result), old self, self) }
+  claim if succeeds { passed(numbers(result), old self, self) }
 
   [token, ..] = @rest else fail BadSyntax {}
   @rest = @rest[1..]
   inside: Expr = match token {
-    :number(digits) => return :number(digits)
+    :number(numeral) => return :number(numeral)
     :name(name) => {
       if @eat(:open_row) { return :subscripted(name, @items()) }
       if not @eat(:open) { return :name(name) }
@@ -135,7 +135,7 @@ fn Parser.atom(edit self) -> Expr {
 }
 
 fn Parser.series(edit self) -> Exprs {
-  claim if succeeds { passed(expr.integers_in_all(result), old self, self) }
+  claim if succeeds { passed(expr.numbers_in_all(result), old self, self) }
 
   var items: List<Expr> = [@formula()]
   while @eat(:comma) { items.push(@formula()) }
@@ -145,7 +145,7 @@ fn Parser.series(edit self) -> Exprs {
 
 // Reads a series and the square bracket that closes it.
 fn Parser.items(edit self) -> Exprs {
-  claim if succeeds { passed(expr.integers_in_all(result), old self, self) }
+  claim if succeeds { passed(expr.numbers_in_all(result), old self, self) }
 
   items = @series()
   @need(:close_row)
@@ -153,11 +153,11 @@ fn Parser.items(edit self) -> Exprs {
 }
 
 fn Parser.rows(edit self) -> Rows {
-  claim if succeeds { passed(expr.integers_in_rows(result), old self, self) }
+  claim if succeeds { passed(expr.numbers_in_rows(result), old self, self) }
 
   var rows = List<Exprs>()
   loop {
-    invariant passed(expr.integers_in_rows(rows), old self, self)
+    invariant passed(expr.numbers_in_rows(rows), old self, self)
 
     @need(:open_row)
     rows.push(@items())

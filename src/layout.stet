@@ -15,21 +15,21 @@ pub type Piece = token(Token) | part(Region, Role)
 // An operand is one formula, such as a numerator. Subscripts may be several, with commas between.
 pub type Role = operand | subscripts
 
-// Each integer that begins in the region is one of the pieces, or begins in one of the parts.
+// Each number that begins in the region is one of the pieces, or begins in one of the parts.
 pub spec fn covers(pieces: [Piece], picture: Picture, region: Region) -> Bool {
   every row in region.top..region.bottom {
     every column in region.left..region.right {
-      if picture.integer_at(row, column) is some(digits) {
-        pieces.has(:token(:number(digits)))
+      if picture.number_at(row, column) is some(numeral) {
+        pieces.has(:token(:number(numeral)))
           or any piece in pieces { piece is :part(area, _) and area.has(row, column) }
       }
     }
   }
 }
 
-pub spec fn has_only_drawn_integers(pieces: [Piece], picture: Picture) -> Bool {
+pub spec fn has_only_drawn_numbers(pieces: [Piece], picture: Picture) -> Bool {
   every piece in pieces {
-    if piece is :token(:number(digits)) { picture.has_integer(digits) }
+    if piece is :token(:number(numeral)) { picture.has_number(numeral) }
   }
 }
 
@@ -45,7 +45,7 @@ pub fn possible_baselines(picture: Picture, region: Region) -> List<Int> {
 // Fails unless each character in the region belongs to one of the pieces.
 pub fn flatten(picture: Picture, region: Region, baseline: Int) -> List<Piece> {
   claim if succeeds {
-    covers(result, picture, region) and has_only_drawn_integers(result, picture)
+    covers(result, picture, region) and has_only_drawn_numbers(result, picture)
   }
 
   var walk = Walk { picture, region, baseline, column: region.left }
@@ -64,7 +64,7 @@ type Walk {
   open_parentheses: List<Int?> = [],
 }
   claim covers(@pieces, @picture, Region { ..@region, right: @column })
-  claim has_only_drawn_integers(@pieces, @picture)
+  claim has_only_drawn_numbers(@pieces, @picture)
 
 fn Walk.step(edit self) {
   match @picture.at(@baseline, @column) {

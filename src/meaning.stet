@@ -49,7 +49,7 @@ pub spec fn of_text(text: [u8]) -> Shape? {
 
 pub spec fn shape_of(tree: Expr) -> Shape {
   match tree {
-    :number(digits) => :word(digits.bytes)
+    :number(numeral) => :word(numeral.bytes)
     :name(name) => :word(name.bytes)
     :subscripted(name, subscripts) =>
       :subscripted(name.bytes, joined(',', subscripts.map(subscript => shape_of(subscript))))

@@ -1,6 +1,6 @@
 // An answer as the console drew it, without the blank margins around it. So two pictures are equal
 // if they differ only in where they were on the screen.
-import ./expr { Digits }
+import ./expr { Numeral }
 
 pub type Picture { pub readonly rows: List<Text> }
 
@@ -40,7 +40,7 @@ pub spec fn Picture.ink(self, row: Int, column: Int) -> u8 {
 }
 
 // The integer that begins here: a run of digits, with no letter or digit on either side of it.
-pub spec fn Picture.integer_at(self, row: Int, column: Int) -> Digits? {
+pub spec fn Picture.number_at(self, row: Int, column: Int) -> Numeral? {
   claim if result is not none { @ink(row, column) is '0'..='9' }
 
   if @ink(row, column) is not '0'..='9' or expr.name_chars.has(@ink(row, column - 1)) {
@@ -48,12 +48,12 @@ pub spec fn Picture.integer_at(self, row: Int, column: Int) -> Digits? {
   }
 
   line = @rows[row]
-  Digits.of(line[column..line.skip(column, expr.name_chars)])
+  Numeral.of(line[column..line.skip(column, expr.name_chars)])
 }
 
-pub spec fn Picture.has_integer(self, digits: Digits) -> Bool {
+pub spec fn Picture.has_number(self, numeral: Numeral) -> Bool {
   any row in 0..@rows.size {
-    any column in 0..@rows[row].size { @integer_at(row, column) == digits }
+    any column in 0..@rows[row].size { @number_at(row, column) == numeral }
   }
 }
 

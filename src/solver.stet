@@ -48,11 +48,11 @@ pub fn solve(statement: Str, again: Str, edit ruler: Ruler) -> Answer {
   }
 
   // A formula is only given for a picture in which the reader found just that one. It means
-  // that reading, with the same grouping, and has just the integers that are drawn.
+  // that reading, with the same grouping, and has just the numbers that are drawn.
   claim if succeeds and result.verdict is :verified(text) | :unverified(text, _) {
     reader.read_picture(result.picture) is :clear(tree)
       and meaning.of_text(text) == meaning.shape_of(tree)
-      and reader.has_drawn_integers(tree, result.picture)
+      and reader.has_drawn_numbers(tree, result.picture)
   }
 
   // Nor is one given unless the picture was drawn in the final window, and left its last four

@@ -263,7 +263,7 @@ pub proof fn tree_reads_back(tree: Expr) {
   claim is_sound_operand(shape_of(tree))
 
   match tree {
-    :number(digits) => word_reads_back(digits.bytes)
+    :number(numeral) => word_reads_back(numeral.bytes)
     :name(name) => word_reads_back(name.bytes)
     :subscripted(name, items) => {
       prove every item in items { is_sound_operand(shape_of(item)) } by { tree_reads_back(item) }

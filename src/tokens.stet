@@ -1,10 +1,10 @@
 // The words and marks that a one-line formula is made of.
 import scan
-import ./expr { Digits, Name }
+import ./expr { Numeral, Name }
 import ./meaning { Symbol }
 import ./spelling
 
-pub type Token = number(Digits) | name(Name) | mark(Mark)
+pub type Token = number(Numeral) | name(Name) | mark(Mark)
 
 pub table Mark | text: Str {
   equals       | " = "
@@ -21,15 +21,15 @@ pub table Mark | text: Str {
   close_row    | "]"
 }
 
-pub spec fn integers_in(tokens: [Token]) -> [Digits] {
-  tokens.flat_map(token => if token is :number(digits) { [digits] } else { [] })
+pub spec fn numbers_in(tokens: [Token]) -> [Numeral] {
+  tokens.flat_map(token => if token is :number(numeral) { [numeral] } else { [] })
 }
 
 pub spec fn symbols(tokens: [Token]) -> [Symbol] { tokens.map(token => symbol(token)) }
 
 pub spec fn symbol(token: Token) -> Symbol {
   match token {
-    :number(digits) => :word(digits.bytes)
+    :number(numeral) => :word(numeral.bytes)
     :name(name) => :word(name.bytes)
     :mark(mark) => :mark(character(mark))
   }
@@ -69,7 +69,7 @@ pub fn join(tokens: [Token]) -> Text {
     proof if symbol(token) is :mark(mark) { spelling.add_mark(text, mark) }
 
     match token {
-      :number(digits) => text.add(digits)
+      :number(numeral) => text.add(numeral)
       :name(name) => text.add(name)
       :mark(:minus) if not follows_operand => text.add("-")
       :mark(mark) => text.add(mark.text)
@@ -85,7 +85,7 @@ pub data BadSyntax {}
 
 // Returns none for a word such as 2x or 1e5, which is neither a number nor a name.
 pub fn of_word(word: Str) -> Token? {
-  if Digits.of(word) is some(digits) { return :number(digits) }
+  if Numeral.of(word) is some(numeral) { return :number(numeral) }
   :name(try Name.of(word))
 }
 

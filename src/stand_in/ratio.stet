@@ -42,8 +42,8 @@ pub fn Ratio.of(tree: Expr) -> Ratio? {
   }
 }
 
-fn integer(digits: expr.Digits) -> Integer {
-  Integer.parse_decimal(digits, digits.size) else panic("Digits has only digits")
+fn integer(digits: expr.Numeral) -> Integer {
+  Integer.parse_decimal(digits, digits.size) else panic("a Numeral has only digits")
 }
 
 pub fn Ratio.tree(self) -> Expr {
