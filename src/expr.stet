@@ -3,8 +3,24 @@
 pub const digit_chars = ascii_set("0123456789")
 pub const name_chars = ascii_set_where(c => c is 'a'..='z' | 'A'..='Z' | '0'..='9' | '_' | '%')
 
-// An integer stays text from the screen to the formula, so there's no size at which it's rounded.
-pub type Numeral = Text where it.size > 0 and it.skip(0, digit_chars) == it.size
+// An integer or a decimal. It stays text from the screen to the formula, so it's never rounded or
+// reformatted.
+pub type Numeral = Text where is_numeral(it)
+
+fn is_numeral(text: [u8]) -> Bool {
+  point = text.skip(0, digit_chars)
+  if point == 0 { return false }
+  if point == text.size { return true }
+  if text[point] != '.' { return false }
+
+  letter = text.skip(point + 1, digit_chars)
+  if letter == point + 1 { return false }
+  if letter == text.size { return true }
+  if text[letter] is not 'e' | 'E' | 'b' { return false }
+
+  exponent = if text.get(letter + 1) is some('+' | '-') { letter + 2 } else { letter + 1 }
+  exponent < text.size and text.skip(exponent, digit_chars) == text.size
+}
 
 pub type Name = Text
   where it.size > 0 and not it[0].is_digit() and it.skip(0, name_chars) == it.size

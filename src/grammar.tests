@@ -17,6 +17,7 @@ test respelled {
   "a[1,(n+1)]^b[i]-c"        => "a[1, n + 1]^b[i] - c"
   "-n!^2 + 2^n! - x/n!"      => "-(n!)^2 + 2^(n!) - x/n!"
   "(2^n)!*(n!)!*(-n)!*f(n)!" => "(2^n)!*(n!)!*(-n)!*f(n)!"
+  "0.50-9.5E-7+1.0e+20-e-2"  => "0.50 - 9.5E-7 + 1.0e+20 - e - 2"
 }
 
 test "a line that isn't one formula is refused" {
@@ -39,6 +40,10 @@ test "a new form that's incomplete or doubled is refused" {
       "a[1](x)",
       "n!!",
       "2^n!!",
+      ".5",
+      "5.",
+      "1e5",
+      "1.5e",
     )
   ) fails BadSyntax {}
 }

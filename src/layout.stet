@@ -2,7 +2,6 @@
 //
 // Whatever is drawn starts with ink on its own baseline: a word, a sign, a bracket or a bar. So
 // the baseline is one of the rows that have ink in the leftmost column.
-import ./expr
 import ./grammar
 import ./grid
 import ./picture { Picture }
@@ -118,12 +117,13 @@ fn Walk.close_parenthesis(edit self) {
 }
 
 fn Walk.word(edit self) {
-  span = @run_of(expr.name_chars)
-  if not @is_flat(span) { fail BadSyntax {} }
+  line = @picture.rows[@baseline]
+  span = @region.columns(@column, tokens.word_end(line, @column))
 
   // A word that goes on outside the region, as over the end of a bar, mustn't be cut in two.
-  if @has_name_char(span.left - 1) or @has_name_char(span.right) { fail BadSyntax {} }
-  text = @picture.rows[@baseline].slice(span.left, span.right) else fail BadSyntax {}
+  if tokens.is_in_word(line, span.left - 1) or span.right > @region.right { fail BadSyntax {} }
+  if not @is_flat(span) { fail BadSyntax {} }
+  text = line.slice(span.left, span.right) else fail BadSyntax {}
   token = tokens.of_word(text) else fail BadSyntax {}
 
   @begin_operand()
@@ -249,10 +249,6 @@ fn Walk.run_of(self, characters: AsciiSet) -> Region {
   var end = @column
   while end < @region.right and characters.has(@picture.at(@baseline, end)) { end += 1 }
   @region.columns(@column, end)
-}
-
-fn Walk.has_name_char(self, column: Int) -> Bool {
-  expr.name_chars.has(@picture.at(@baseline, column))
 }
 
 fn Walk.is_flat(self, span: Region) -> Bool {

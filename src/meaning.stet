@@ -2,7 +2,7 @@
 // writer is proved against, so it mustn't share anything with formula, tokens or grammar.
 import ./expr { Expr, Term }
 
-// A word is a name or an integer, with all of its characters.
+// A word is a name or a number, with all of its characters.
 pub spec type Symbol = word(List<u8>) | mark(u8)
 
 // How a formula is grouped. A chain is a run of operands at one level, as in a + b - c. So that
@@ -89,16 +89,24 @@ pub spec fn symbols_in(text: [u8]) -> [Symbol] {
   last = text.last() else return []
   before = symbols_in(text[..text.size - 1])
   if last == ' ' { return before }
-  if not is_in_word(last) { return before + [Symbol.mark(last)] }
 
-  if text.size > 1 and is_in_word(text[text.size - 2]) and before.last() is some(:word(start)) {
-    before[..before.size - 1] + [Symbol.word(start + [last])]
-  } else {
-    before + [Symbol.word([last])]
+  if text.size > 1 and text[text.size - 2] != ' ' and before.last() is some(:word(start)) {
+    if is_in_word(last) or (last is '+' | '-' and awaits_sign(start)) {
+      return before[..before.size - 1] + [Symbol.word(start + [last])]
+    }
   }
+
+  before + [if is_in_word(last) { Symbol.word([last]) } else { Symbol.mark(last) }]
 }
 
-pub spec fn is_in_word(byte: u8) -> Bool { byte is 'a'..='z' | 'A'..='Z' | '0'..='9' | '_' | '%' }
+pub spec fn is_in_word(byte: u8) -> Bool {
+  byte is 'a'..='z' | 'A'..='Z' | '0'..='9' | '_' | '%' | '.'
+}
+
+// The sign in 9.5E-7 is part of the decimal.
+pub spec fn awaits_sign(start: [u8]) -> Bool {
+  start.has('.') and start.last() is some('e' | 'E' | 'b')
+}
 
 pub spec data Parsed { shape: Shape, rest: List<Symbol> }
 pub spec data Links { links: List<Link>, rest: List<Symbol> }
@@ -193,5 +201,7 @@ pub proof fn reads_as_usual() {
   claim of_text("a[a]^a".bytes) == joined('^', [:subscripted("a".bytes, a), a])
   claim of_text("a^a!".bytes) == joined('^', [a, :factorial(a)])
   claim of_text("a!!".bytes) is none
+  claim of_text("9.5E-7^a".bytes) == joined('^', [:word("9.5E-7".bytes), a])
+  claim of_text("e-a".bytes) == joined('-', [:word("e".bytes), a])
   claim of_text("1 2".bytes) is none
 }

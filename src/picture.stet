@@ -39,16 +39,31 @@ pub spec fn Picture.ink(self, row: Int, column: Int) -> u8 {
   if 0 <= row < @rows.size and 0 <= column < @rows[row].size { @rows[row][column] } else { ' ' }
 }
 
-// The integer that begins here: a run of digits, with no letter or digit on either side of it.
+// The number that begins here. It's a whole word, so neither 5 nor 7 is one in 9.5E-7.
 pub spec fn Picture.number_at(self, row: Int, column: Int) -> Numeral? {
   claim if result is not none { @ink(row, column) is '0'..='9' }
 
-  if @ink(row, column) is not '0'..='9' or expr.name_chars.has(@ink(row, column - 1)) {
-    return none
-  }
+  if @ink(row, column) is not '0'..='9' or is_in_word(@rows[row], column - 1) { return none }
 
   line = @rows[row]
-  Numeral.of(line[column..line.skip(column, expr.name_chars)])
+  Numeral.of(line[column..word_end(line, column)])
+}
+
+pub spec fn is_in_word(line: [u8], at: Int) -> Bool {
+  if at < 0 or at >= line.size { return false }
+  if line[at] is not '+' | '-' { return line[at] == '.' or expr.name_chars.has(line[at]) }
+
+  at > 0 and line[at - 1] is 'e' | 'E' | 'b' and any point in 0..at - 1 {
+    line[point] == '.' and every place in point + 1..at - 1 { line[place] is '0'..='9' }
+  }
+}
+
+pub spec fn word_end(line: [u8], start: Int) -> Int {
+  decreases max(line.size - start, 0)
+  claim start <= result <= max(start, line.size)
+  claim not is_in_word(line, result) and every at in start..result { is_in_word(line, at) }
+
+  if is_in_word(line, start) { word_end(line, start + 1) } else { start }
 }
 
 pub spec fn Picture.has_number(self, numeral: Numeral) -> Bool {

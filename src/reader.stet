@@ -12,7 +12,7 @@ import ./tokens { BadSyntax, Token, numbers_in }
 pub type Reading = unreadable | clear(Expr) | ambiguous(Expr, Expr)
 
 pub fn read_picture(picture: Picture) -> Reading {
-  // A reading has just the numbers that are drawn, each with all of its digits.
+  // A reading has just the numbers that are drawn, each character for character.
   claim if result is :clear(tree) { has_drawn_numbers(tree, picture) }
   claim if result is :ambiguous(one, other) {
     has_drawn_numbers(one, picture) and has_drawn_numbers(other, picture)

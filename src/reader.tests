@@ -161,6 +161,26 @@ test "an exponent that fills the gap between a name and its parenthesis belongs 
   ) == "unreadable"
 }
 
+test "a decimal comes out just as it's drawn" {
+  decimal = each("0.50", "007.100", "0.{"142857".repeat(900)}00") + each("", "e5", "E-7", "b+020")
+  expect formula_in(decimal) == decimal
+  expect formula_in("{decimal}-1 {decimal}+x") == "{decimal} - 1*{decimal} + x"
+}
+
+test "a decimal's sign is its own, and any other is an operator" {
+  expect formula_in("      2|9.5E-7") == "9.5E-7^2"
+  expect formula_in("9.5E-7|------|  x") == "9.5E-7/x"
+  expect formula_in("1.5 e-7") == "1.5*e - 7"
+  expect formula_in("x1e-7") == "x1e - 7"
+}
+
+test "a decimal that's incomplete, or overhangs its bar, isn't read" {
+  rows = each(".5", "5.", "1.e5", "1e-5", "1.5e", "1.5e-", "1.5e-x", "1.5e -7", "1.5d0", "1.5B3")
+  expect formula_in(rows) == "unreadable"
+  expect formula_in(each("1.2.3", "1.5e2.0", "1. 5", "x1.5", "a.b")) == "unreadable"
+  expect formula_in("9.5E-7|{"-".repeat(each(1..6))}|x") == "unreadable"
+}
+
 test "no stray ink is passed over" {
   rows = each(
     "",
@@ -172,7 +192,6 @@ test "no stray ink is passed over" {
     "abc| -| d",
     "a -- b",
     "1e5",
-    "1.5",
     "x < 1",
     "(a",
     "π",
@@ -330,7 +349,7 @@ test "every small tree is read back with long bars, stars and tight signs" {
 }
 
 fn letters_and_digits(text: Str) -> List<u8> {
-  text.bytes.filter(byte => expr.name_chars.has(byte)).sorted()
+  text.bytes.filter(byte => expr.name_chars.has(byte) or byte == '.').sorted()
 }
 
 table Smudge  | text: Str {
@@ -341,6 +360,10 @@ table Smudge  | text: Str {
   close       | "]"
   parenthesis | "("
   accent      | "é"
+  point       | "."
+  equals      | "="
+  bang        | "!"
+  comma       | ","
 }
 
 test "a reading of a smudged picture has just its letters and digits" (

@@ -4,6 +4,8 @@ import ./expr { Expr, Term }
 pub type Step =
   | digit
   | long_number
+  | decimal
+  | small_decimal
   | letter
   | long_name
   | call
@@ -49,6 +51,8 @@ fn Stack.apply(edit self, step: Step) -> Expr {
   match step {
     :digit => :number("2")
     :long_number => :number("18446744073709551617")
+    :decimal => :number("0.50")
+    :small_decimal => :number("9.5E-7")
     :letter => :name("y")
     :long_name => :name("%pi_1")
     :call => :call("sin", [@pop()])

@@ -1,7 +1,7 @@
 // The words and marks that a one-line formula is made of.
-import scan
 import ./expr { Numeral, Name }
 import ./meaning { Symbol }
+import ./picture
 import ./spelling
 
 pub type Token = number(Numeral) | name(Name) | mark(Mark)
@@ -83,24 +83,43 @@ pub fn join(tokens: [Token]) -> Text {
 
 pub data BadSyntax {}
 
-// Returns none for a word such as 2x or 1e5, which is neither a number nor a name.
+// Returns none for a word such as 2x, 1e5 or .5, which is neither a number nor a name.
 pub fn of_word(word: Str) -> Token? {
   if Numeral.of(word) is some(numeral) { return :number(numeral) }
   :name(try Name.of(word))
 }
 
+// A word is a run of letters, digits and points. It goes on through the sign in 9.5E-7.
+pub fn is_in_word(line: [u8], at: Int) -> Bool {
+  claim result == picture.is_in_word(line, at)
+
+  byte = line.get(at) else return false
+  if byte is not '+' | '-' { return byte == '.' or expr.name_chars.has(byte) }
+
+  [.., 'e' | 'E' | 'b'] = line[..at] else return false
+  line[..at - 1].trim_end_chars(expr.digit_chars).ends_with(".")
+}
+
+pub fn word_end(line: [u8], start: Int) -> Int {
+  claim result == picture.word_end(line, start)
+
+  var end = start
+  while is_in_word(line, end) { end += 1 }
+  end
+}
+
 pub fn split(text: Str) -> List<Token> {
-  var input = scan.new(text), found = List<Token>()
-  while input.skip_to_token() is not none {
-    word = input.eat_while(expr.name_chars)
-    if word.is_empty() {
-      mark = Mark.all.first_where(mark => input.rest.starts_with(mark.text.trim()))
-        else fail BadSyntax {}
-      _ = input.next()
+  var found = List<Token>(), at = 0
+  while at < text.size {
+    end = word_end(text, at)
+    if end > at {
+      found.push(of_word(text[at..end]) else fail BadSyntax {})
+    } else if not text[at].is_space() {
+      mark = Mark.all.first_where(mark => mark.text.trim()[0] == text[at]) else fail BadSyntax {}
       found.push(:mark(mark))
-    } else {
-      found.push(of_word(word) else fail BadSyntax {})
     }
+
+    at = max(end, at + 1)
   }
 
   found

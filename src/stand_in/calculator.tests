@@ -9,23 +9,24 @@ fn last_answer(statements: Str) -> Text {
 }
 
 test last_answer {
-  "1/2 - 5/6"                          => "-1/3"
-  "(-2/3)^-3"                          => "-27/8"
-  "0/-4 + 007"                         => "7"
-  "(-1)^2000001"                       => "-1"
-  "2^100"                              => "1267650600228229401496703205376"
-  "factorial(25)/factorial(0)"         => "15511210043330985984000000"
-  "2^(2/4) + factorial(n)"             => "2^(1/2) + factorial(n)"
-  "matrix([2*3, x^(1 + 1)])"           => "matrix([6, x^2])"
-  "n: 1; n: n + 1; %*n"                => "4"
-  "y: x + 1; x: 2; y"                  => "x + 1"
-  "x = 1 - 4; %*2"                     => "(x = -3)*2"
-  "1 + 1 = 2"                          => "2 = 2"
-  "[1 + 1, []]*2"                      => "[2, []]*2"
-  "a[k[1 + 1]]"                        => "a[k[2]]"
-  "l: [x, [y, z]]; y: 1; l[4/2]; %[1]" => "y"
-  "[5!, -3!, 2^3!, (1 - 1)!]"          => "[120, -6, 64, 1]"
-  "(1 - 2)!*(2/4)!"                    => "(-1)!*(1/2)!"
+  "1/2 - 5/6"                              => "-1/3"
+  "(-2/3)^-3"                              => "-27/8"
+  "0/-4 + 007"                             => "7"
+  "(-1)^2000001"                           => "-1"
+  "2^100"                                  => "1267650600228229401496703205376"
+  "factorial(25)/factorial(0)"             => "15511210043330985984000000"
+  "2^(2/4) + factorial(n)"                 => "2^(1/2) + factorial(n)"
+  "matrix([2*3, x^(1 + 1)])"               => "matrix([6, x^2])"
+  "n: 1; n: n + 1; %*n"                    => "4"
+  "y: x + 1; x: 2; y"                      => "x + 1"
+  "x = 1 - 4; %*2"                         => "(x = -3)*2"
+  "1 + 1 = 2"                              => "2 = 2"
+  "[1 + 1, []]*2"                          => "[2, []]*2"
+  "a[k[1 + 1]]"                            => "a[k[2]]"
+  "l: [x, [y, z]]; y: 1; l[4/2]; %[1]"     => "y"
+  "[5!, -3!, 2^3!, (1 - 1)!]"              => "[120, -6, 64, 1]"
+  "(1 - 2)!*(2/4)!"                        => "(-1)!*(1/2)!"
+  "[0.50 + 2*3, 4.0/2, 2^1.0, -0.0, 3.0!]" => "[0.50 + 6, 4.0/2, 2^1.0, -0.0, 3.0!]"
 }
 
 test "named lists make the same matrix as its formula does" {
@@ -36,7 +37,7 @@ test "named lists make the same matrix as its formula does" {
 }
 
 test "a name that has a value has no subscripts but the places in its list" {
-  place = each("0", "3", "-1", "1/2", "n", "1, 1", "[1]", "10^30")
+  place = each("0", "3", "-1", "1/2", "1.0", "n", "1, 1", "[1]", "10^30")
   expect last_answer("l: [a, b]; l[{place}]") fails NoSuchItem {}
   expect last_answer("l: {each("2", "x", "[]", "matrix([a])")}; l[1]") fails NoSuchItem {}
 }

@@ -32,19 +32,18 @@ fn divided(value: Integer, divisor: Integer) -> Integer {
   value.div_rem_truncated(divisor)?.quotient else panic("a common divisor isn't zero")
 }
 
-// Returns none unless the tree is a number as `tree` writes one.
+// Returns none unless the tree is an exact number as `tree` writes one.
 pub fn Ratio.of(tree: Expr) -> Ratio? {
   match tree {
-    :number(digits) => whole(integer(digits))
-    :quotient(:number(above), :number(below)) => reduced(integer(above), integer(below))
+    :number(numeral) => whole(try integer(numeral))
+    :quotient(:number(above), :number(below)) => reduced(try integer(above), try integer(below))
     :negation(value) => (try Ratio.of(value)).negated()
     else => none
   }
 }
 
-fn integer(digits: expr.Numeral) -> Integer {
-  Integer.parse_decimal(digits, digits.size) else panic("a Numeral has only digits")
-}
+// Returns none for a decimal.
+fn integer(numeral: expr.Numeral) -> Integer? { Integer.parse_decimal(numeral, numeral.size) }
 
 pub fn Ratio.tree(self) -> Expr {
   var tree = Expr.number(@numerator.magnitude.decimal())
