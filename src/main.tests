@@ -184,16 +184,18 @@ fn verdicts_for(take console: FakeConsole, problems: [Text], again: Str = "%") -
   }
 }
 
-table Problem | text: Str  | uses_last: Bool {
-  stale       | "y"        | false
-  doubled     | "%*2"      | true
-  saved       | "z: 1 + %" | true
-  recalled    | "z"        | false
-  constant    | "%pi"      | false
-  wide        | "10^100"   | false
-  tower       | "a/b/c"    | false
-  mistake     | "1/0"      | false
-  two         | "a; b"     | false
+table Problem | text: Str     | uses_last: Bool {
+  stale       | "y"           | false
+  doubled     | "%*2"         | true
+  saved       | "z: 1 + %"    | true
+  recalled    | "z"           | false
+  constant    | "%pi"         | false
+  wide        | "10^100"      | false
+  tower       | "a/b/c"       | false
+  mistake     | "1/0"         | false
+  two         | "a; b"        | false
+  decimal     | "z: [0.5, %]" | true
+  item        | "%[1]"        | true
 }
 
 type Problems = List<Problem> where it.size <= 10
@@ -219,8 +221,22 @@ test "a verified formula is what the student would get by hand, whatever came be
     if verdict is "skipped" | "error" { continue }
     answer = formula.write(by_hand.answer(problem.text))
     if verdict == "verified" { expect line == "verified: {answer}" }
-    is_lost = verdict is "mismatch" | "changed" | "clipped"
+    is_lost =
+      verdict is "mismatch" | "changed" | "clipped" or (verdict == "verified" and answer.has('.'))
   }
+}
+
+test "a decimal loses the last answer, but not one that was given a name" {
+  problems: List<Text> = ["0.50 + 2*3", "%*2", "r: 9.5E-7/x", "[r, 2.5b3]", "%[1]", "2 + 3", "%*2"]
+  expect verdicts_for(FakeConsole {}, problems) == [
+    "verified: 0.50 + 6",
+    lost_line,
+    "verified: 9.5E-7/x",
+    "verified: [9.5E-7/x, 2.5b3]",
+    lost_line,
+    "verified: 5",
+    "verified: 10",
+  ]
 }
 
 test "a mismatch that's reported as wrapped loses the last answer too" {

@@ -158,12 +158,14 @@ pub fn solve(statement: Str, again: Str, edit ruler: Ruler) -> Answer {
     result.verdict is :complaint or last_drew(result.picture)
   }
 
-  // It's lost after a mismatch, a change or a cut, and otherwise only if it was typed back in vain.
+  // It's lost after a mismatch, a change or a cut, and otherwise only if it was typed back in vain
+  // or with a decimal.
   claim if succeeds {
     match result.verdict {
       :unverified(_, _) | :changed(_) | :clipped => result.is_lost
       :ambiguous(_, _) | :unreadable | :complaint | :silence => not result.is_lost
-      :verified(_) | :too_wide => result.is_lost == not last_drew(result.picture)
+      :verified(text) => result.is_lost == (text.has('.') or not last_drew(result.picture))
+      :too_wide => result.is_lost == not last_drew(result.picture)
     }
   }
 
@@ -247,6 +249,9 @@ pub fn solve(statement: Str, again: Str, edit ruler: Ruler) -> Answer {
   }
 
   if verdict is :verified(text) | :unverified(text, _) {
+    // The console may have held more digits than it drew, and now has only those that were typed.
+    if text.has('.') { is_lost = true }
+
     // The integer takes the place of the last answer, so the formula is typed again after it. It
     // can't go first, since a formula may name the last answer.
     if ruler.integer_for(display.reach, columns) is some(integer) {

@@ -243,6 +243,16 @@ test "an answer is lost if its formula doesn't bring it back after measuring" {
     == Answer { picture: Picture.of("%"), verdict: :verified("%"), is_lost: true }
 }
 
+test "an answer is lost once a decimal is typed back, and not if it's only drawn" {
+  for problem in ["0.5", "[x, f(y^a[1.0e+20])]", "0.{"3".repeat(100)}"] {
+    answer = solve_alone(problem)
+    expect answer.verdict == :verified(problem) and answer.is_lost
+  }
+
+  answer = solve_alone("0.5/abc/def")
+  expect answer.verdict is :ambiguous(_, _) and not answer.is_lost
+}
+
 test "a cut is measured again once the console draws past it, or its window has grown" {
   var ruler = Ruler()
   Algebra.own_width = 40
