@@ -1,7 +1,7 @@
 # Notes
 
 ## Open questions
-None.
+- **Should a picture that had one reading keep its formula, if a subscript gives it a second?** The ticket says that today's formulas are unchanged, but rule 4 says to flag it, and that's what is done. It only arises beside a matrix of even height, with a minus on the upper middle row that touches the matrix or its exponent. So `M^n-1`, drawn with no blanks, is ambiguous with `M^n[-1]`. With a blank before the minus, it's a subtraction as before.
 
 ## Rules that must always hold
 1. A formula is marked verified only if the console redrew the same picture from it.

@@ -61,6 +61,13 @@ test "a minus against a matrix is subtracted, unless it could as well be an expo
   expect formula_in("[ 2]-1|[a ]") == "matrix([a^2]) - 1 or matrix([a^2])^(-1)"
 }
 
+test "a minus just under the end of a matrix's exponent could as well begin a subscript" {
+  expect formula_in("[ 2]n|[a ] -1|[  ]|[b ]")
+    == "matrix([a^2], [b])^n - 1 or matrix([a^2], [b])^n[-1]"
+  expect formula_in("[ 2]n|[a ]  - 1|[  ]|[b ]") == "matrix([a^2], [b])^n - 1"
+  expect formula_in("[a]n|[ ] -1|[b]") == "matrix([a], [b])^n - 1"
+}
+
 test "a matrix with a missing cell or a broken bracket isn't read" {
   rows =
     each("[ ]", "[ a", "[ a  b ]|[      ]|[ c    ]", "[ a ]|[|[ b ]", "[ a ]|[ b ]", "  2|[ a ]")
@@ -265,6 +272,21 @@ fn has_equal_bars(picture: Picture) -> Bool {
   false
 }
 
+// Whether a minus is just under the end of a name in a matrix's exponent, where a subscript begins.
+fn has_minus_under_exponent(picture: Picture) -> Bool {
+  for row in 1..picture.height() {
+    for column, byte in picture.rows[row].bytes {
+      if byte != ']' or picture.at(row - 1, column) != ']' { continue }
+      minus = picture.rows[row].skip(column + 1, " ")
+      if picture.at(row, minus) == '-' and expr.name_chars.has(picture.at(row - 1, minus - 1)) {
+        return true
+      }
+    }
+  }
+
+  false
+}
+
 // What's on each row, whatever the spacing and the lengths of the bars.
 fn skeleton(picture: Picture) -> List<List<u8>> {
   picture.rows.map(row => {
@@ -282,7 +304,13 @@ fn expect_read_or_flagged(tree: Expr) {
   picture = picture_of(tree)
   reading = read_picture(picture)
   if reading is :ambiguous(one, other) {
-    expect has_equal_bars(picture) and one != other
+    expect one != other
+    if has_minus_under_exponent(picture) {
+      expect one == tree or other == tree or has_equal_bars(picture)
+      return
+    }
+
+    expect has_equal_bars(picture)
     for offered in [one, other] {
       expect ungrouped(offered) == ungrouped(tree)
 
@@ -320,7 +348,8 @@ fn expect_read_in(style: Style, tree: Expr) {
     expect one != other
 
     // A minus against a matrix's bracket may be a subtraction or begin an exponent.
-    if picture.text().count("]-") == picture.text().count("]- ") {
+    if picture.text().count("]-") == picture.text().count("]- ")
+        and not has_minus_under_exponent(picture) {
       expect style.overhang == 0 and not style.nests_bars and has_equal_bars(picture)
       expect [one, other].all(offered => ungrouped(offered) == ungrouped(tree))
     }
