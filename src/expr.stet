@@ -64,6 +64,10 @@ pub spec fn numbers(tree: Expr) -> [Numeral] {
   }
 }
 
+pub spec fn has_decimal(found: [Numeral]) -> Bool {
+  any numeral in found { numeral.has('.') }
+}
+
 pub spec fn numbers_in_all(trees: [Expr]) -> [Numeral] { trees.flat_map(tree => numbers(tree)) }
 
 pub spec fn numbers_in_rows(rows: [Exprs]) -> [Numeral] {

@@ -8,6 +8,7 @@ pub fn write(tree: Expr) -> Text {
   // By the usual rules of precedence, the formula has just the tree's grouping, and each of its
   // numbers and names is whole and in its place.
   claim meaning.of_text(result) == shape_of(tree)
+  claim if expr.has_decimal(expr.numbers(tree)) { result.has('.') }
 
   proof spelling.whole_reads_back(tree)
   proof spelling.words_are_apart(shape_of(tree))

@@ -110,10 +110,18 @@ fn Walk.close_parenthesis(edit self) {
 
   @symbol(:close)
   start = @open_parentheses.pop() else fail BadSyntax {}
-  drawn = @pieces.split_off(start else return)
-  @add(:open)
-  @pieces.append(drawn[..1] + drawn[3..] + drawn[1..3])
-  @add(:close)
+  move_exponent_last(edit @pieces, start else return)
+}
+
+// From `start` on, the pieces are a name, a caret, an exponent and the arguments.
+fn move_exponent_last(edit pieces: List<Piece>, start: Int) {
+  claim every piece in old pieces { pieces.has(piece) }
+  claim every piece in pieces { piece is :token(:mark(_)) or (old pieces).has(piece) }
+
+  drawn = pieces.split_off(start)
+  pieces.push(:token(:mark(:open)))
+  pieces.append(drawn[..1] + drawn[3..] + drawn[1..3])
+  pieces.push(:token(:mark(:close)))
 }
 
 fn Walk.word(edit self) {

@@ -1,5 +1,6 @@
 // Takes one problem through the console: asks it, reads the picture, and types the formula back.
 import ./algebra { Algebra, Loss }
+import ./expr
 import ./formula
 import ./meaning
 import ./picture { Display, Picture }
@@ -166,6 +167,13 @@ pub fn solve(statement: Str, again: Str, edit ruler: Ruler) -> Answer {
       :ambiguous(_, _) | :unreadable | :complaint | :silence => not result.is_lost
       :verified(text) => result.is_lost == (text.has('.') or not last_drew(result.picture))
       :too_wide => result.is_lost == not last_drew(result.picture)
+    }
+  }
+
+  // A drawn decimal may be rounded, so its formula never passes for the console's own answer.
+  claim if succeeds and result.verdict is :verified(_) and not result.is_lost {
+    every numeral: expr.Numeral {
+      if result.picture.has_number(numeral) { not numeral.has('.') }
     }
   }
 

@@ -384,12 +384,19 @@ proof fn links_keep_words_apart(links: [Link]) {
 }
 
 pub spec fn ends_in_word(text: [u8]) -> Bool {
-  text.last() is some(last) and meaning.is_in_word(last)
+  text.last() is some(last) and last != ' ' and meaning.symbols_in(text).last() is some(:word(_))
 }
 
+pub spec fn is_one_word(word: [u8]) -> Bool {
+  word.size > 0 and every at in 0..word.size {
+    meaning.is_in_word(word[at]) or (word[at] is '+' | '-' and meaning.awaits_sign(word[..at]))
+  }
+}
+
+pub proof fn numeral_is_one_word(numeral: expr.Numeral) { claim is_one_word(numeral.bytes) }
+
 pub proof fn add_word(text: [u8], word: [u8]) {
-  require not ends_in_word(text) and word.size > 0
-  require every byte in word { meaning.is_in_word(byte) }
+  require not ends_in_word(text) and is_one_word(word)
   decreases word.size
   claim meaning.symbols_in(text + word) == meaning.symbols_in(text) + [Symbol.word(word)]
 
@@ -397,12 +404,15 @@ pub proof fn add_word(text: [u8], word: [u8]) {
   if word.size > 1 { add_word(text, start) }
 }
 
-// A mark may have a blank after it, or on both sides.
+// A mark may have a blank after it, or on both sides. A sign mustn't touch the word before it.
 pub proof fn add_mark(text: [u8], mark: u8) {
   require mark != ' ' and not meaning.is_in_word(mark)
 
   spec symbols = meaning.symbols_in(text) + [Symbol.mark(mark)]
-  claim meaning.symbols_in(text + [mark]) == symbols
-  claim meaning.symbols_in(text + [mark, ' ']) == symbols
+  claim if mark is not '+' | '-' or not ends_in_word(text) {
+    meaning.symbols_in(text + [mark]) == symbols
+      and meaning.symbols_in(text + [mark, ' ']) == symbols
+  }
+
   claim meaning.symbols_in(text + [' ', mark, ' ']) == symbols
 }

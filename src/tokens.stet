@@ -59,12 +59,16 @@ pub fn Token.ends_operand(self) -> Bool {
 pub fn join(tokens: [Token]) -> Text {
   proved require spelling.has_words_apart(symbols(tokens))
   claim meaning.symbols_in(result) == symbols(tokens)
+  claim if expr.has_decimal(numbers_in(tokens)) { result.has('.') }
 
   var text = "", follows_operand = false
   for index, token in tokens {
     invariant meaning.symbols_in(text) == symbols(tokens[..index])
     invariant if spelling.ends_in_word(text) { index > 0 and symbol(tokens[index - 1]) is :word(_) }
+    invariant if spelling.ends_in_word(text) { follows_operand }
+    invariant if expr.has_decimal(numbers_in(tokens[..index])) { text.has('.') }
 
+    proof if token is :number(numeral) { spelling.numeral_is_one_word(numeral) }
     proof if symbol(token) is :word(word) { spelling.add_word(text, word) }
     proof if symbol(token) is :mark(mark) { spelling.add_mark(text, mark) }
 
