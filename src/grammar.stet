@@ -157,8 +157,6 @@ fn Parser.rows(edit self) -> Rows {
 
   var rows = List<Exprs>()
   loop {
-    invariant passed(expr.numbers_in_rows(rows), old self, self)
-
     @need(:open_row)
     rows.push(@items())
     if not @eat(:comma) { return Rows.of(rows) else fail BadSyntax {} }

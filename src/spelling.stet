@@ -288,7 +288,7 @@ pub proof fn tree_reads_back(tree: Expr) {
     :matrix(rows) => {
       prove every row in rows { is_sound_operand(meaning.shape_of_row(row)) } by {
         prove every cell in row { is_sound_operand(shape_of(cell)) } by { tree_reads_back(cell) }
-        items_read_back(row)
+        items_read_back(row)  // A row is written as a list.
       }
 
       joined_reads_back(',', rows.map(row => meaning.shape_of_row(row)))
