@@ -28,7 +28,10 @@ series = " + ".join(f"x^{n}/{n + 1}" for n in range(2, 7000))
 rows = (", ".join(f"1/{row + column}" for column in range(1, 101)) for row in range(1, 101))
 hilbert = "matrix(" + ", ".join(f"[{row}]" for row in rows) + ")"
 continued = "1/(1 + " * 200 + "x" + ")" * 200
-for formula in (series, hilbert, continued):
+roots = "[" + ", ".join(f"x[{n}] = {n}.50e-3/n!" for n in range(3000)) + "]"
+decimal = "0." + "142857" * 10900 + "00"
+subscripts = "a[" * 300 + "i" + "]" * 300
+for formula in (series, hilbert, continued, roots, decimal, subscripts):
     expect_verified(formula, formula)
 
 verdict, *picture, _widened = solve("3^200000")
