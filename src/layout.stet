@@ -76,7 +76,7 @@ fn Walk.step(edit self) {
     '*' => @symbol(:times)
     ',' => @symbol(:comma)
     '!' => {
-      // The parser would give it to the exponent, though it's drawn after the whole power.
+      // After an exponent, the parser would take it for that exponent's factorial.
       if @follows_exponent() or @follows_gap() { fail BadSyntax {} }
       @symbol(:bang)
     }

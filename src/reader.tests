@@ -245,6 +245,7 @@ fn small_trees(most: Int) -> List<List<Expr>> {
             :power(left, right),
             :quotient(left, right),
             :product([left, right]),
+            :equation(left, right),
             :sum(left, [Term { is_subtracted: true, value: right }]),
           ])
         }
