@@ -27,8 +27,8 @@
 - A word or a number that goes past the end of its bar makes the picture unreadable.
 - `f(x)` is a call, and `f (x)` is a product. An exponent that fills the gap is the call's, and a later exponent or `!` applies to that whole power.
 - A bar or a raised position groups an equation as it does a sum, so no parentheses need be drawn there.
-- Brackets that could be a matrix's are a list's only if they're one line high, and a single cell touches both, or there's nothing between them. So `[ a, b ]` and `[ ]` are unreadable.
-- A list or a `(` that touches a subscript is unreadable, as is `a[i]` drawn on one line.
+- A list on one line has to touch both of its brackets, and have no two blanks in a row outside an inner matrix. So `[ a, b ]` and `[ ]` are unreadable.
+- An operand that touches a subscript, as in a call of `f[i]`, is unreadable. So is `a[i]` drawn on one line.
 - A `!` has to touch its operand, so `n !` and `a != b` are unreadable.
 - In a formula, a factorial gets parentheses just where a power would, and its operand just where a base would.
 - The window starts at 80 columns, grows fourfold at a time, and never shrinks. It grows when a line, with its label and indent, has ink in the last four columns. Since a wrap may leave no mark, it also grows for a picture of several rows that fills about half of it.
@@ -44,5 +44,6 @@
 - Nothing extra is typed to catch a stray prompt, so rule 6 has the limit that README.md gives.
 - If the console ends, times out or prints out of turn, the run stops, since later problems may depend on earlier ones. Answers so far have been written. The console and all that it started are killed when the tool ends.
 - A picture that's nested more than 1,000 deep, or about 500 in exponents, is unreadable.
+- `matrix(` followed by a list has to be a whole matrix, with rows of one length, so `matrix([a], b)` is unreadable, and a syntax error. The stand-in makes a matrix of `matrix(r, s)` if those hold such rows.
 - The stand-in draws `(n!)^2` with its parentheses. It refuses to divide anything by 0, even a decimal, a list or an equation.
 - The stand-in refuses a power or a factorial of more than about 300,000 digits, and may refuse a power from half that size.
