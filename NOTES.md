@@ -1,7 +1,7 @@
 # Notes
 
 ## Open questions
-- **Should a picture that had one reading keep its formula, if a subscript gives it a second?** The ticket says that today's formulas are unchanged, but rule 4 says to flag it, and that's what is done. It only arises beside a matrix of even height, with a minus on the upper middle row that touches the matrix or its exponent. So `M^n-1`, drawn with no blanks, is ambiguous with `M^n[-1]`. With a blank before the minus, it's a subtraction as before.
+- **Should `%` be skipped after a `timeout` that may have replaced it?** The ticket says to go on as after an error, which leaves `%` alone. But a console may finish the problem in spite of the interrupt, and `%` is then an answer that I never saw, against rule 7. So the next problem that uses `%` is typed only if `%` still draws the last answer that I was shown. If I haven't been shown any, it's skipped.
 
 ## Rules that must always hold
 1. A formula is marked verified only if the console redrew the same picture from it.
@@ -11,6 +11,8 @@
 5. An answer that wraps is asked for again in a wider window. A part of an answer is never verified as the whole, whether the window or the console cut it.
 6. I never get one problem's answer under another problem.
 7. `%` in my problem means the last answer that I was shown, or else the problem is skipped.
+8. A console that answers in time is never interrupted.
+9. Each problem is interrupted once at most, and no wait goes on for ever.
 
 ## Other rules
 - No particular console is meant. The pictures follow the common style of Macsyma and REDUCE, and the prompt and other habits are options.
@@ -23,7 +25,7 @@
 - Two different trees are two readings, even if their values are equal.
 - Of two stacked bars, the longer is the main one. Equal bars are ambiguous unless a sign, a list's bracket or an operand beside them shows the baseline. A label or another cell of a matrix doesn't count.
 - A minus that touches a bar is taken for part of the bar. Typing the formula back then shows a mismatch.
-- A matrix of even height has two middle rows. So `]-1` on the upper one is ambiguous, between a subtraction and an exponent. `]- 1` is an exponent, and `] - 1` a subtraction.
+- A matrix of even height has two middle rows. So `]-1` on the upper one is ambiguous, between a subtraction and an exponent. `]- 1` is an exponent, and `] - 1` a subtraction. There `M^n-1`, drawn with no blanks, is ambiguous with `M^n[-1]`.
 - A word or a number that goes past the end of its bar makes the picture unreadable.
 - `f(x)` is a call, and `f (x)` is a product. An exponent that fills the gap is the call's, and a later exponent or `!` applies to that whole power.
 - A bar or a raised position groups an equation as it does a sum, so no parentheses need be drawn there.
@@ -42,7 +44,11 @@
 - The last answer is also lost after `wrapped` or `verified`, if the formula drew something else when it was last typed, as `%` does after measuring. It's lost once a formula with a decimal is typed back, and never after `ambiguous` or `unreadable`.
 - A problem uses the last answer if it has the `--again` text, less any terminator, with no ASCII letter, digit, `_` or `%` touching either end.
 - Nothing extra is typed to catch a stray prompt, so rule 6 has the limit that README.md gives.
-- If the console ends, times out or prints out of turn, the run stops, since later problems may depend on earlier ones. Answers so far have been written. The console and all that it started are killed when the tool ends.
+- To interrupt is to type Ctrl-C on the console's terminal, even in the middle of a long problem. It can't overtake more than 4 KB that the console has left unread.
+- After an interrupt, the prompt may come on the line that the console had left unfinished. A late answer isn't shown, and the problem is still a `timeout`.
+- A late answer and the interrupt may each bring a prompt. So once one is back, the tool listens for 1 s, or for `--timeout` if that's less, and drops what comes up to the next prompt.
+- The line that's quoted for a `timeout` keeps any label. An echo that's only begun isn't quoted. If the run stops, its message gives the last line from before the interrupt.
+- If the console ends, prints out of turn, or times out and isn't brought back, the run stops, since later problems may depend on earlier ones. Answers so far have been written. The console and all that it started are killed when the tool ends.
 - A picture that's nested more than 1,000 deep, or about 500 in exponents, is unreadable.
 - `matrix(` followed by a list has to be a whole matrix, with rows of one length, so `matrix([a], b)` is unreadable, and a syntax error. The stand-in makes a matrix of `matrix(r, s)` if those hold such rows.
 - The stand-in draws `(n!)^2` with its parentheses. It refuses to divide anything by 0, even a decimal, a list or an equation.
