@@ -6,11 +6,16 @@ pub port Algebra {
   // Types one statement, and waits for the next prompt.
   enter(statement: Str) within forever -> drew(Display) | complained(Picture) | lost(Loss)
 
+  // Types Ctrl-C after a statement that got no prompt in time, and waits for one again. Returns the
+  // last line that the console had printed for the statement, which may be an empty picture.
+  interrupt(statement: Str) within forever -> stopped(Picture) | no_prompt
+
   columns() readonly -> Columns
   resize(columns: Columns) fails Loss
 }
 
 // After any of these, nobody can tell which statement the console's next output would belong to.
+// Only `no_prompt` can be mended, by an interrupt.
 pub table Loss | message: Str {
   ended        | "the console ended"
   no_prompt    | "no prompt came in time (see --timeout and --prompt)"

@@ -89,6 +89,12 @@ pub fn Dialect.display_in(self, output: Str, statement: Str) -> Display {
   }
 }
 
+// Returns the last line with ink in a statement's unfinished output, unless that's just an echo.
+pub fn Dialect.last_line_in(self, output: Str, statement: Str) -> Text? {
+  if is_unfinished_echo(@line_for(statement), output) { return none }
+  copy (try @without_echo(output, statement).lines().last_where(line => not line.is_blank()))
+}
+
 pub fn Dialect.is_error(self, message: Picture) -> Bool {
   message.rows.any(row => @error_marks.any(mark => row.contains(mark)))
 }
@@ -119,6 +125,15 @@ fn whole_echo_size(typed: Str, output: Str) -> Int? {
   }
 
   output.size - rest.size
+}
+
+// Time may run out in the middle of either kind of echo.
+fn is_unfinished_echo(typed: Str, output: Str) -> Bool {
+  if output.trim_end_chars(" ").strip_prefix("<") is some(shown) and not shown.is_empty() {
+    if typed.contains(shown) { return true }
+  }
+
+  not output.ends_with("\n") and typed.starts_with(output.replace("\n", ""))
 }
 
 // Blanks take the label's place, so that the row stays in line with the others.

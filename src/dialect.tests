@@ -69,3 +69,18 @@ test "an echo that's too long for the window is left out too" {
   expect dialect.display_in("{echo}\n{drawn}", statement) == Display.of(drawn)
   expect dialect.display_in(drawn, statement) == Display.of(drawn)
 }
+
+fn last_line(output: Str) -> Text? { Dialect {}.last_line_in(output, "f(x) + 1") }
+
+test "the last line of unfinished output is the last with ink" {
+  echo = each("", "f(x) + 1;\n", "f(x)\n + 1;\n", "<+ 1;  \n")
+  expect last_line(echo + each("", "\n", "  \n ")) is none
+  expect last_line(echo + "one\n  two" + each("", "\n", "\n\n  ")) == "  two"
+  expect last_line(echo + "f(x) + 1\n") == "f(x) + 1"
+}
+
+test "an echo that's cut short isn't a last line" {
+  echo = each("f(x) + 1;", "f(x)\n + 1;", "<x) + 1; ")
+  size = each(2..=echo.size)
+  if echo[size - 1] != '\n' { expect last_line(echo[..size]) is none }
+}

@@ -26,6 +26,7 @@ pub FakeConsole is Algebra {
     :drew(Display.of(lines.map(line => line.first_bytes(@own_width else line.size)).join("\n")))
   }
 
+  fn interrupt(self, _statement: Str) -> Algebra.interrupt { :stopped(Picture.of("")) }
   fn columns(self) -> Columns { @width }
   fn resize(edit self, columns: Columns) { @width = columns }
 }

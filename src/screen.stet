@@ -30,6 +30,9 @@ pub fn Screen.clear(edit self) {
   self = Screen { escape: @escape, prompt: copy @before_cursor() }
 }
 
+// Returns a blank screen for what comes next, on which no prompt is taken for a redrawn one.
+pub fn Screen.afresh(self) -> Screen { Screen { escape: @escape } }
+
 // Whether nothing has come since it was cleared, but for the start of a redrawn prompt.
 pub fn Screen.is_clear(self) -> Bool {
   @finished.is_empty()
@@ -39,6 +42,8 @@ pub fn Screen.is_clear(self) -> Bool {
 // Returns the lines above the cursor's.
 pub fn Screen.finished_lines(self) -> Text { @finished.utf8_lossy() }
 
+pub fn Screen.has_finished_a_line(self) -> Bool { not @finished.is_empty() }
+pub fn Screen.text(self) -> Text { @finished_lines() + @line.utf8_lossy() }
 pub fn Screen.cursor_line(self) -> [u8] { @line }
 pub fn Screen.before_cursor(self) -> [u8] { @line.first_items(@column) }
 

@@ -4,6 +4,7 @@ import net
 import tasks
 import ./algebra { Algebra, Loss }
 import ./dialect { Dialect }
+import ./picture { Picture }
 import ./screen { Screen }
 import ./window { Columns }
 
@@ -23,6 +24,7 @@ pub data NotStarted { reason: Text }
 
 const rows = 0x7fff  // A console that pages its output shouldn't ever need to.
 const read_bytes = 1 << 16
+const ctrl_c = "\u{3}"
 
 pub fn Session.start(command: Command, dialect: Dialect, timeout: Duration) -> Session {
   options = exec.Start {
@@ -59,7 +61,7 @@ pub fn Session.wait_until_ready(edit self) {
 
 // Returns the last thing on the screen, which often explains why a console was lost.
 pub fn Session.last_line(self) -> Text? {
-  text = @screen.finished_lines() + @screen.cursor_line().utf8_lossy()
+  text = @screen.text()
   copy (try text.lines().last_where(line => not line.is_blank()))
 }
 
@@ -77,6 +79,20 @@ pub Session is Algebra {
 
     display = @dialect.display_in(output, statement)
     if @dialect.is_error(display.picture) { :complained(display.picture) } else { :drew(display) }
+  }
+
+  fn interrupt(edit self, statement: Str) -> Algebra.interrupt {
+    // The prompt did come, from a console that then left the rest of a long line unread.
+    if @dialect.is_prompt(@screen.before_cursor()) { return :no_prompt }
+
+    // What the console says about being interrupted is never shown, even if it's lost.
+    overdue = replace(edit @screen, @screen.afresh())
+    @press_ctrl_c(unfinished: overdue.before_cursor()) catch _ {
+      @screen = overdue
+      return :no_prompt
+    }
+
+    :stopped(Picture.of(@dialect.last_line_in(overdue.text(), statement) else ""))
   }
 
   fn columns(self) -> Columns { @width }
@@ -98,7 +114,7 @@ fn Session.exchange(edit self, statement: Str) -> Text {
   // A console that echoes a long line would block, unless it's read while the line is typed.
   terminal = @terminal
   line = "{@dialect.line_for(statement)}\n"
-  _ = tasks.all(() => @read_answer(statement), () => type_line(terminal, line))
+  _ = tasks.all(() => @read_answer(statement), () => type_keys(terminal, line))
 
   output = @output()
   if @dialect.has_prompt(output) { fail Loss.out_of_step }
@@ -126,8 +142,32 @@ fn Session.output(self) -> Text {
   lines.trim_start_chars("\n").strip_prefix(@screen.prompt.utf8_lossy()) else lines
 }
 
-fn type_line(terminal: net.ConnId, line: Str) {
-  match Net.write(terminal, line) {
+// The kernel makes a SIGINT of the key, for the job in the foreground, and drops unread input. A
+// console that has turned that off reads the key itself.
+fn Session.press_ctrl_c(edit self, unfinished: [u8]) {
+  @restore_modes()
+  terminal = @terminal
+  tasks.limit_waits(@timeout, () => {
+    _ = tasks.all(() => @read_to_prompt_after(unfinished), () => type_keys(terminal, ctrl_c))
+  })
+
+  @screen.clear()
+}
+
+// The line that was unfinished when time ran out may have been the start of a prompt.
+fn Session.read_to_prompt_after(edit self, unfinished: [u8]) {
+  while not @dialect.is_prompt(@screen.before_cursor()) {
+    if not @screen.has_finished_a_line()
+        and @dialect.is_prompt(concat([unfinished, @screen.before_cursor()])) {
+      return
+    }
+
+    @read_more()
+  }
+}
+
+fn type_keys(terminal: net.ConnId, keys: Str) {
+  match Net.write(terminal, keys) {
     :sent => {}
     :closed => fail Loss.ended
     :timed_out | :canceled => fail Loss.no_prompt

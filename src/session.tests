@@ -238,3 +238,55 @@ test "only the first answer after a resize can't be blank" {
     expect Algebra.enter("b") == :drew(Display.of(""))
   }
 }
+
+// Starts a console that prints this much of an answer in time, and plays the steps after Ctrl-C.
+fn overdue_console(printed: Str, steps: [ScriptStep]) -> Session {
+  opening: List<ScriptStep> = [:stdout(printed), :read_until(ctrl_c)]
+  var started = console(opening + steps)
+  expect started.enter("slow") == :lost(:no_prompt)
+  started
+}
+
+fn answering(output: Str) -> List<ScriptStep> {
+  [:read_until(";\n"), :stdout(output), :read_to_end]
+}
+
+test "an interrupt brings the prompt back, and the next statement gets its own answer" (
+  pieces: timing.Pieces,
+) {
+  (printed, quoted) = each(
+    ("", ""),
+    ("slow;\r\n", ""),
+    ("slow;\r\nIs a zero? ", "Is a zero?"),
+    ("one\r\n   two\r\n\r\n", "two"),
+  )
+  message = each("", "\r\nInterrupted\r\n", "\r\u{1b}[K", "\r\n***** break\r\n")
+  steps = timing.in_pieces(message + each("1: ", "2: "), pieces) + answering("b\r\n3: ")
+  with Algebra = overdue_console(printed, steps) {
+    expect Algebra.interrupt("slow") == :stopped(Picture.of(quoted))
+    expect Algebra.enter("b") == :drew(Display.of("b"))
+  }
+
+  expect Exec.stdin_of(0) == "slow;\n{ctrl_c}b;\n"
+}
+
+test "a prompt that had begun when time ran out still counts" {
+  output = "a\r\n\u{1b}[1m12: "
+  cut = each(0..output.size)
+  rest = [ScriptStep.stdout(output[cut..])] + answering("b\r\n13: ")
+  with Algebra = overdue_console(output[..cut], rest) {
+    expect Algebra.interrupt("slow") is :stopped(_)
+    expect Algebra.enter("b") == :drew(Display.of("b"))
+  }
+}
+
+test "the wait after an interrupt ends, and what the console said about it is dropped" {
+  var steps = List<ScriptStep>()
+  for _ in 0..each(1, 100) { steps.append([:stdout("Interrupted\r\n"), :sleep(1s)]) }
+  var session = overdue_console("working\r\n", steps)
+  start = Clock.monotonic()
+  expect session.interrupt("slow") == :no_prompt
+  expect Clock.monotonic() - start <= 10s
+  expect session.last_line() == "working"
+  expect Exec.stdin_of(0) == "slow;\n{ctrl_c}"
+}

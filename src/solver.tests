@@ -170,6 +170,7 @@ LateConsole is Algebra {
     if @statements_in_step >= 0 { reply } else { replace(edit @owed, reply) }
   }
 
+  fn interrupt(self, _statement: Str) -> Algebra.interrupt { :no_prompt }
   fn columns(self) -> Columns { @console.width }
   fn resize(edit self, columns: Columns) { @console.width = columns }
 }
