@@ -7,7 +7,7 @@ import ./window { Columns }
 // What a console does with a line that's too long. One that clips may leave its last column unused.
 pub type Overflow = wraps | clips | clips_early
 
-// The stand-in, without a terminal.
+// The stand-in, without a terminal. It never finishes `spin`.
 pub data FakeConsole {
   calculator: Calculator = Calculator(),
   width: Columns = 80,
@@ -18,6 +18,7 @@ pub data FakeConsole {
 
 pub FakeConsole is Algebra {
   pub fn enter(edit self, statement: Str) -> Algebra.enter {
+    if statement == "spin" { return :lost(:no_prompt) }
     tree = @calculator.answer(statement) catch _ { return :complained(Picture.of("no good")) }
     block = drawing.draw(tree)
     room = @width - @indent - if @overflow is :clips_early { 1 } else { 0 }

@@ -24,7 +24,7 @@ data Options {
   again: Text = "%",  // the statement that redraws the last answer, or "" to retype the problem
   label: Filled?,  // what it writes to the left of an answer, with # for a number
   error: List<Filled>,  // text that marks its error messages, in place of *****
-  timeout: Timeout = 1m,  // how long to wait for each prompt
+  timeout: Timeout = 1m,  // how long to wait for each prompt, before interrupting a problem
   pictures: Bool,  // show the pictures of verified formulas too
 }
   where console is not none or arg.is_empty(), "--arg needs --console",
@@ -102,7 +102,9 @@ fn solve_each(take problems: io.Reader, options: Options) -> Bool {
     answer = solver.solve(statement, recall else statement, edit ruler)
     io.write_stdout(report.describe(answer, always_draw: options.pictures))
     if answer.verdict is not :verified(_) { all_verified = false }
-    if answer.verdict is not :complaint | :silence { is_last_answer_lost = answer.is_lost }
+    if answer.verdict is not :complaint | :silence | :interrupted {
+      is_last_answer_lost = answer.is_lost
+    }
   }
 
   all_verified

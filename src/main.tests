@@ -142,10 +142,16 @@ test "an answer that comes too late isn't given to the next problem" (pieces: ti
       steps.append([ScriptStep.read_until("\n")] + timing.in_pieces(reply, pieces))
     }
 
-    steps.append([:sleep(61s), :stdout(output[late..]), :read_to_end])
-    Exec.register("algebra", Script { steps })
-    ended = run_command("solve --console algebra", input: "a\nb\nc")
-    expect ended.exit_code == 3 and ended.stdout == "> a\nverified: 10\n> b\n"
+    steps.append([:sleep(61s), :stdout(output[late..])])
+    for _ in 0..2 { steps.append([:read_until("\n"), :stdout("30\n4: ")]) }
+    Exec.register("algebra", Script { steps: steps + [:read_to_end] })
+    quoted = ["", "2", "20", "20", "3", "3:"][late]
+    expect run_command("solve --console algebra", input: "a\nb\nc") == CommandResult {
+      exit_code: 1,
+      stdout: "> a\nverified: 10\n> b\n{timeout_line}\n"
+        + (if quoted.is_empty() { "" } else { "  | {quoted}\n" })
+        + "> c\nverified: 30\n",
+    }
   })
 }
 
@@ -196,6 +202,7 @@ table Problem | text: Str     | uses_last: Bool {
   two         | "a; b"        | false
   decimal     | "z: [0.5, %]" | true
   item        | "%[1]"        | true
+  endless     | "spin"        | false
 }
 
 type Problems = List<Problem> where it.size <= 10
@@ -218,7 +225,7 @@ test "a verified formula is what the student would get by hand, whatever came be
     expect (line == lost_line) == (is_lost and problem.uses_last)
 
     (verdict, _) = line.cut(':')
-    if verdict is "skipped" | "error" { continue }
+    if verdict is "skipped" | "error" | "timeout" { continue }
     answer = formula.write(by_hand.answer(problem.text))
     if verdict == "verified" { expect line == "verified: {answer}" }
     is_lost =
@@ -299,4 +306,53 @@ test "a picture is clipped just if it has ink in the last four columns that the 
 
   console = FakeConsole { own_width, indent, overflow: :clips }
   expect verdicts_for(console, problems) == expected
+}
+
+const timeout_line = "timeout: the console took too long, and was interrupted"
+
+test "the run goes on after a problem that's interrupted" with scenarios {
+  with_tool(() => {
+    opening: List<ScriptStep> = [
+      :stdout("1: "),
+      :read_until("\n"),
+      :stdout("hard;\nthinking\n  Is a zero? "),
+      :read_until("\u{3}"),
+      :stdout("\nInterrupted\n"),
+    ]
+    Exec.register("algebra", Script { steps: opening + replying(["x", "x", nines, "x"]).steps })
+    expect run_command("solve --console algebra", input: "hard\nx") == CommandResult {
+      exit_code: 1,
+      stdout: "> hard\n{timeout_line}\n  | Is a zero?\n> x\nverified: x\n",
+    }
+
+    expect Exec.stdin_of(0) == "hard;\n\u{3}x;\nx;\n{nines};\nx;\n"
+  })
+}
+
+test "the run stops if the console ends or hangs after the interrupt" with scenarios {
+  with_tool(() => {
+    steps: List<ScriptStep> = [
+      :stdout("1: "),
+      :read_until("\n"),
+      :stdout("thinking\n"),
+      :read_until("\u{3}"),
+      :stdout("Interrupted\n"),
+      :sleep(each(0s, 1h)),
+    ]
+    Exec.register("algebra", Script { steps })
+    expect run_command("solve --console algebra", input: "hard\nx") == CommandResult {
+      exit_code: 3,
+      stdout: "> hard\n",
+      stderr: "formulas: no prompt came in time (see --timeout and --prompt); "
+        + "its last line was: thinking\n",
+    }
+  })
+}
+
+test "a console isn't interrupted before its first prompt" with scenarios {
+  with_tool(() => {
+    Exec.register("algebra", Script { steps: [:read_to_end] })
+    ended = run_command("solve --console algebra", input: "x")
+    expect ended.exit_code == 3 and ended.stdout == "" and Exec.stdin_of(0) == ""
+  })
 }

@@ -41,6 +41,7 @@ fn headline(verdict: Verdict) -> Text {
     :changed(_) => "changed: the wider window got a different answer (see --again)"
     :complaint => "error: the console complained"
     :silence => "blank: the console drew nothing"
+    :interrupted => "timeout: the console took too long, and was interrupted"
   }
 }
 

@@ -27,6 +27,7 @@ pub type Verdict =
   | changed(redrawn: Picture)
   | complaint
   | silence
+  | interrupted  // The picture is the last line that the console had printed, if any.
 
 // `again` is the statement that redraws the last answer. Entering the problem a second time would
 // repeat its work, and any assignment in it, so that's only for a console that has no other way.
@@ -164,7 +165,7 @@ pub fn solve(statement: Str, again: Str, edit ruler: Ruler) -> Answer {
   claim if succeeds {
     match result.verdict {
       :unverified(_, _) | :changed(_) | :clipped => result.is_lost
-      :ambiguous(_, _) | :unreadable | :complaint | :silence => not result.is_lost
+      :ambiguous(_, _) | :unreadable | :complaint | :silence | :interrupted => not result.is_lost
       :verified(text) => result.is_lost == (text.has('.') or not last_drew(result.picture))
       :too_wide => result.is_lost == not last_drew(result.picture)
     }
@@ -212,7 +213,12 @@ pub fn solve(statement: Str, again: Str, edit ruler: Ruler) -> Answer {
   }
 
   var columns = Algebra.columns(), was_widened = false
-  var display = match ask(statement) {
+  first_reply = ask(statement) catch :no_prompt {
+    :stopped(last_line) = Algebra.interrupt(statement) else fail Loss.no_prompt
+    return Answer { picture: last_line, verdict: :interrupted, columns }
+  }
+
+  var display = match first_reply {
     :complaint(message) => return Answer { picture: message, verdict: :complaint, columns }
     :drawing(drawn) => drawn
   }

@@ -271,3 +271,27 @@ test "a long run is measured only a few times, however its answers grow" {
   for size in 1..400 { _ = solve("x".repeat(size), "%", edit ruler) }
   expect typed().count(statement => statement.starts_with("9")) <= 4
 }
+
+test "a problem that takes too long is interrupted once, and isn't tried again" {
+  Algebra.interrupt.answer_next(:stopped(Picture.of("Is a zero?")))
+  expect solve_alone("spin") == Answer { picture: Picture.of("Is a zero?"), verdict: :interrupted }
+  expect typed() == ["spin"] and Algebra.interrupt.calls.size == 1
+}
+
+test "the console is lost if the interrupt doesn't bring its prompt back" {
+  Algebra.interrupt.answer_next(each(:no_prompt, :timed_out, :malformed))
+  expect solve_alone("spin") fails Loss.no_prompt
+  expect Algebra.interrupt.calls.size == 1
+}
+
+test "time that runs out in asking again, typing back or measuring brings no interrupt" {
+  digits = "7".repeat(100)
+  replies = [digits[..80], digits, digits, digits, "9".repeat(280)]
+  for reply in replies.first_items(each(1..=replies.size)) {
+    Algebra.enter.answer_next(:drew(Display.of(reply)))
+  }
+
+  Algebra.enter.answer_next(:lost(:no_prompt))
+  expect solve_alone("n", again: "n") fails Loss.no_prompt
+  expect Algebra.interrupt never called
+}
