@@ -46,7 +46,7 @@
 - Nothing extra is typed to catch a stray prompt, so rule 6 has the limit that README.md gives.
 - To interrupt is to type Ctrl-C on the console's terminal, even in the middle of a long problem. It can't overtake more than 4 KB that the console has left unread.
 - After an interrupt, the prompt may come on the line that the console had left unfinished. A late answer isn't shown, and the problem is still a `timeout`.
-- A late answer and the interrupt may each bring a prompt. So once one is back, the tool listens for 1 s, or for `--timeout` if that's less, and drops what comes up to the next prompt.
+- A late answer and the interrupt may each bring a prompt. So once one is back, the tool waits until the console has been quiet for 1 s, or for `--timeout` if that's less, and drops what comes up to its last prompt. That can take the wait past `--timeout`, by that much at most.
 - The line that's quoted for a `timeout` keeps any label. An echo that's only begun isn't quoted. If the run stops, its message gives the last line from before the interrupt.
 - If the console ends, prints out of turn, or times out and isn't brought back, the run stops, since later problems may depend on earlier ones. Answers so far have been written. The console and all that it started are killed when the tool ends.
 - A picture that's nested more than 1,000 deep, or about 500 in exponents, is unreadable.

@@ -12,6 +12,11 @@ pub data Dialect {
 
 pub fn Dialect.is_prompt(self, line: [u8]) -> Bool { matched_size(@prompt, line) == line.size }
 
+// An interrupt that comes at a prompt may bring another on the same line.
+pub fn Dialect.is_one_or_two_prompts(self, line: [u8]) -> Bool {
+  matched_size(@prompt, line) is some(size) and (size == line.size or @is_prompt(line[size..]))
+}
+
 pub fn Dialect.has_prompt(self, output: Str) -> Bool {
   output.lines().any(line => matched_size(@prompt, line) is not none)
 }

@@ -25,6 +25,7 @@ pub data NotStarted { reason: Text }
 const rows = 0x7fff  // A console that pages its output shouldn't ever need to.
 const read_bytes = 1 << 16
 const ctrl_c = "\u{3}"
+const second_prompt_wait = 1s
 
 pub fn Session.start(command: Command, dialect: Dialect, timeout: Duration) -> Session {
   options = exec.Start {
@@ -147,18 +148,35 @@ fn Session.output(self) -> Text {
 fn Session.press_ctrl_c(edit self, unfinished: [u8]) {
   @restore_modes()
   terminal = @terminal
+  deadline = Clock.monotonic() + @timeout
   tasks.limit_waits(@timeout, () => {
     _ = tasks.all(() => @read_to_prompt_after(unfinished), () => type_keys(terminal, ctrl_c))
   })
 
+  // That may have been a late answer's prompt, with the interrupt's own still to come. It would be
+  // taken for the end of the next problem's answer.
   @screen.clear()
+  quiet = min(@timeout, second_prompt_wait)
+  tasks.limit_waits(time_until(deadline + quiet), () => @read_until_quiet_for(quiet))
+  if @screen.is_clear() { return }
+
+  tasks.limit_waits(time_until(deadline), () => @read_to_prompt())
+  @screen.clear()
+}
+
+fn time_until(deadline: MonotonicTime) -> Duration { max(deadline - Clock.monotonic(), 0s) }
+
+fn Session.read_until_quiet_for(edit self, quiet: Duration) {
+  loop {
+    tasks.limit_waits(quiet, () => @read_more()) catch :no_prompt { return }
+  }
 }
 
 // The line that was unfinished when time ran out may have been the start of a prompt.
 fn Session.read_to_prompt_after(edit self, unfinished: [u8]) {
-  while not @dialect.is_prompt(@screen.before_cursor()) {
+  while not @dialect.is_one_or_two_prompts(@screen.before_cursor()) {
     if not @screen.has_finished_a_line()
-        and @dialect.is_prompt(concat([unfinished, @screen.before_cursor()])) {
+        and @dialect.is_one_or_two_prompts(concat([unfinished, @screen.before_cursor()])) {
       return
     }
 

@@ -290,3 +290,45 @@ test "the wait after an interrupt ends, and what the console said about it is dr
   expect session.last_line() == "working"
   expect Exec.stdin_of(0) == "slow;\n{ctrl_c}"
 }
+
+test "a late answer and the interrupt may each bring a prompt" (pieces: timing.Pieces) {
+  second = each("\r\nInterrupted\r\n3: ", "3: ", "\r\n2: ", "\r\u{1b}[K2: ")
+  var steps: List<ScriptStep> = [
+    :sleep(each(0s, 4s)),
+    :stdout("late\r\n2: "),
+    :sleep(each(0s, 900ms)),
+    :stdout(second[..1]),
+  ]
+  steps.append(timing.in_pieces(second[1..], pieces) + answering("b\r\n4: "))
+  with Algebra = overdue_console("", steps) {
+    expect Algebra.interrupt("slow") == :stopped(Picture.of(""))
+    expect Algebra.enter("b") == :drew(Display.of("b"))
+  }
+}
+
+test "a second prompt is caught even if the first only just came in time" {
+  steps: List<ScriptStep> = [:sleep(9900ms), :stdout("2: "), :sleep(500ms), :stdout("\r\n3: ")]
+  with Algebra = overdue_console("", steps + answering("b\r\n4: ")) {
+    expect Algebra.interrupt("slow") is :stopped(_)
+    expect Algebra.enter("b") == :drew(Display.of("b"))
+  }
+}
+
+test "a console that goes on after its prompt, and then ends or hangs, isn't back" {
+  steps: List<ScriptStep> = [:stdout("2: "), :sleep(500ms), :stdout("oops"), :sleep(each(0s, 1h))]
+  with Algebra = overdue_console("", steps) {
+    start = Clock.monotonic()
+    expect Algebra.interrupt("slow") == :no_prompt and Clock.monotonic() - start <= 10s
+  }
+}
+
+test "the wait for quiet ends, even if prompts keep coming" {
+  var steps = List<ScriptStep>()
+  for _ in 0..100 { steps.append([:stdout("\r\n2: "), :sleep(700ms)]) }
+  with Algebra = overdue_console("", steps) {
+    start = Clock.monotonic()
+    expect Algebra.interrupt("slow") is :stopped(_) and Clock.monotonic() - start <= 11s
+    _ = tasks.sleep(1s)
+    expect Algebra.enter("b") == :lost(:out_of_step)
+  }
+}

@@ -102,6 +102,24 @@ while True:
     expect_report(console, 1, ["> spin", TIMEOUT, "> x", "verified: x"])
 
 
+def test_console_that_puts_off_the_interrupt_until_its_next_prompt():
+    console = r"""
+import signal, time
+signal.signal(signal.SIGINT, signal.default_int_handler)
+while True:
+    try:
+        print("1: ", end="", flush=True)
+        if signal.SIGINT in signal.sigpending(): time.sleep(0.2)
+        signal.pthread_sigmask(signal.SIG_UNBLOCK, [signal.SIGINT])
+        line = input().rstrip(";")
+        signal.pthread_sigmask(signal.SIG_BLOCK, [signal.SIGINT])
+        while line == "late" and signal.SIGINT not in signal.sigpending(): time.sleep(0.01)
+        print(line)
+    except KeyboardInterrupt: print("\nInterrupted")
+"""
+    expect_report(console, 1, ["> late", TIMEOUT, "> x", "verified: x", "> y", "verified: y"])
+
+
 # They mostly wait, so they run side by side.
 with ThreadPoolExecutor(4) as pool:
     list(pool.map(lambda test: test(), [test for name, test in globals().items() if name.startswith("test_")]))
