@@ -184,8 +184,25 @@ fn Session.read_to_prompt_after(edit self, unfinished: [u8]) {
   }
 }
 
-fn type_keys(terminal: net.ConnId, keys: Str) {
-  match Net.write(terminal, keys) {
+// If time runs out partway through a write, the terminal takes no more, not even Ctrl-C. So only
+// a single key is ever waited for.
+fn type_keys(terminal: net.ConnId, keys: [u8]) {
+  var rest = keys
+  while not rest.is_empty() {
+    match Net.write_some(terminal, rest) {
+      :sent(0) => {
+        type_key(terminal, rest[0])
+        rest = rest[1..]
+      }
+      :sent(count) => rest = rest[count..]
+      :closed => fail Loss.ended
+      :secured => panic("a terminal has no TLS")
+    }
+  }
+}
+
+fn type_key(terminal: net.ConnId, key: u8) {
+  match Net.write(terminal, [key]) {
     :sent => {}
     :closed => fail Loss.ended
     :timed_out | :canceled => fail Loss.no_prompt

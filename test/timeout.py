@@ -35,7 +35,7 @@ TIMEOUT = "timeout: the console took too long, and was interrupted"
 NO_PROMPT = "formulas: no prompt came in time (see --timeout and --prompt)"
 
 
-def expect_report(console, exit_code, lines, *options, timeout="2s", unreached=()):
+def expect_report(console, exit_code, lines, *options, timeout="2s", unreached=(), ending=""):
     """Solves the problems that are in a report, and expects that report."""
     command = [os.environ["PROGRAM"], "solve", "--console", sys.executable, "--arg=-c", f"--arg={console}"]
     problems = "\n".join([line[2:] for line in lines if line.startswith("> ")] + list(unreached))
@@ -43,7 +43,7 @@ def expect_report(console, exit_code, lines, *options, timeout="2s", unreached=(
         [*command, "--timeout", timeout, *options], input=problems, capture_output=True, text=True, timeout=60
     )
     assert (run.returncode, run.stdout.splitlines()) == (exit_code, lines), run.stdout[-2000:] + run.stderr
-    assert run.stderr == (f"{NO_PROMPT}\n" if exit_code == 3 else ""), run.stderr
+    assert run.stderr == (f"{NO_PROMPT}{ending}\n" if exit_code == 3 else ""), run.stderr
 
 
 def test_names_keep_their_values():
@@ -118,6 +118,35 @@ while True:
     except KeyboardInterrupt: print("\nInterrupted")
 """
     expect_report(console, 1, ["> late", TIMEOUT, "> x", "verified: x", "> y", "verified: y"])
+
+
+def test_long_line_that_is_still_being_typed():
+    console = r"""
+import os, signal, time
+signal.signal(signal.SIGINT, signal.default_int_handler)
+while True:
+    try:
+        os.write(1, b"1: ")
+        line = b""
+        while not line.endswith(b"\n"):
+            chunk = os.read(0, 4000) or exit()
+            os.write(1, chunk)
+            line += chunk
+            if len(line) > 5000: time.sleep(0.02)
+        os.write(1, line[:-2] + b"\n")
+    except KeyboardInterrupt: print("\nInterrupted")
+"""
+    expect_report(console, 1, ["> " + "1+" * 400_000 + "1", TIMEOUT, "> x", "verified: x"])
+
+
+def test_long_line_that_is_never_read():
+    console = "import time; print('1: ', end='', flush=True); time.sleep(60)"
+    expect_report(console, 3, ["> " + "1+" * 400_000 + "1"], unreached=["x"])
+
+
+def test_console_that_answers_before_the_end_of_a_long_line():
+    console = "import os, time; os.write(1, b'1: '); os.read(0, 10); os.write(1, b'42\\n2: '); time.sleep(60)"
+    expect_report(console, 3, ["> " + "1+" * 400_000 + "1"], unreached=["x"], ending="; its last line was: 2: ")
 
 
 # They mostly wait, so they run side by side.
