@@ -7,7 +7,7 @@ import ./window { Columns }
 // What a console does with a line that's too long. One that clips may leave its last column unused.
 pub type Overflow = wraps | clips | clips_early
 
-// The stand-in, without a terminal. It never finishes `spin`.
+// The stand-in, without a terminal. It never finishes `spin`, and finishes `late` too late.
 pub data FakeConsole {
   calculator: Calculator = Calculator(),
   width: Columns = 80,
@@ -19,6 +19,11 @@ pub data FakeConsole {
 pub FakeConsole is Algebra {
   pub fn enter(edit self, statement: Str) -> Algebra.enter {
     if statement == "spin" { return :lost(:no_prompt) }
+    if statement == "late" {
+      _ = @enter("unseen")
+      return :lost(:no_prompt)
+    }
+
     tree = @calculator.answer(statement) catch _ { return :complained(Picture.of("no good")) }
     block = drawing.draw(tree)
     room = @width - @indent - if @overflow is :clips_early { 1 } else { 0 }

@@ -4,6 +4,7 @@ import io
 import system
 import ./algebra { Algebra, Loss }
 import ./dialect { Dialect }
+import ./picture { Picture }
 import ./report
 import ./ruler { Ruler }
 import ./session { NotStarted, Session }
@@ -78,6 +79,9 @@ fn solve_each(take problems: io.Reader, options: Options) -> Bool {
 
   recall = options.dialect().statement_in(options.again)
   var all_verified = true, is_last_answer_lost = false, ruler = Ruler()
+
+  // A console may finish a problem in spite of an interrupt, and keep an answer that's never shown.
+  var shown: Picture? = none, may_be_replaced = false
   while problems.read_line() is some(line) {
     invariant is_last_answer_lost or has_last_answer()
 
@@ -91,19 +95,31 @@ fn solve_each(take problems: io.Reader, options: Options) -> Bool {
       continue
     }
 
-    if is_last_answer_lost and recall is some(name) and dialect.mentions(statement, name) {
-      io.write_stdout(
-        "skipped: the last answer was lost in checking it, and this problem uses it\n"
-      )
-      all_verified = false
-      continue
+    if recall is some(name) and dialect.mentions(statement, name) {
+      if may_be_replaced and not is_last_answer_lost {
+        is_last_answer_lost = not solver.still_recalls(name, shown)
+        may_be_replaced = false
+      }
+
+      if is_last_answer_lost {
+        io.write_stdout(
+          "skipped: the last answer was lost in checking it, and this problem uses it\n"
+        )
+        all_verified = false
+        continue
+      }
     }
 
     answer = solver.solve(statement, recall else statement, edit ruler)
     io.write_stdout(report.describe(answer, always_draw: options.pictures))
     if answer.verdict is not :verified(_) { all_verified = false }
-    if answer.verdict is not :complaint | :silence | :interrupted {
-      is_last_answer_lost = answer.is_lost
+    match answer.verdict {
+      :complaint | :silence => {}
+      :interrupted => may_be_replaced = true
+      else => {
+        (is_last_answer_lost, may_be_replaced) = (answer.is_lost, false)
+        shown = answer.picture
+      }
     }
   }
 

@@ -203,6 +203,7 @@ table Problem | text: Str     | uses_last: Bool {
   decimal     | "z: [0.5, %]" | true
   item        | "%[1]"        | true
   endless     | "spin"        | false
+  late        | "late"        | false
 }
 
 type Problems = List<Problem> where it.size <= 10
@@ -219,13 +220,15 @@ test "a verified formula is what the student would get by hand, whatever came be
   for statement in ["y: x + 1", "x: 2"] { _ = by_hand.answer(statement) }
   console = FakeConsole { calculator: by_hand }
 
-  var is_lost = false
+  var is_lost = false, has_shown_any = false
   for index, line in verdicts_for(console, problems.map(problem => copy problem.text)) {
     problem = problems[index]
     expect (line == lost_line) == (is_lost and problem.uses_last)
 
     (verdict, _) = line.cut(':')
+    if problem is :late or (problem is :endless and not has_shown_any) { is_lost = true }
     if verdict is "skipped" | "error" | "timeout" { continue }
+    has_shown_any = true
     answer = formula.write(by_hand.answer(problem.text))
     if verdict == "verified" { expect line == "verified: {answer}" }
     is_lost =
@@ -355,4 +358,25 @@ test "a console isn't interrupted before its first prompt" with scenarios {
     ended = run_command("solve --console algebra", input: "x")
     expect ended.exit_code == 3 and ended.stdout == "" and Exec.stdin_of(0) == ""
   })
+}
+
+test "an interrupt keeps the last answer, unless the console finished the problem anyway" {
+  problems: List<Text> = ["2*3", "spin", "1/0", "%*7", "late", "1/0", "%*7", "%", "5", "%*2"]
+  complaint = "error: the console complained"
+  expect verdicts_for(FakeConsole {}, problems) == [
+    "verified: 6",
+    timeout_line,
+    complaint,
+    "verified: 42",
+    timeout_line,
+    complaint,
+    lost_line,
+    lost_line,
+    "verified: 5",
+    "verified: 10",
+  ]
+}
+
+test "an interrupt doesn't bring back a last answer that was lost" {
+  expect verdicts_for(FakeConsole {}, ["0.5", "spin", "%*2"])[1..] == [timeout_line, lost_line]
 }

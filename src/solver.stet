@@ -279,6 +279,15 @@ pub fn solve(statement: Str, again: Str, edit ruler: Ruler) -> Answer {
   Answer { picture: display.picture, verdict, columns, was_widened, is_lost }
 }
 
+// Whether the console's last answer is still the one that was shown, if any was.
+pub fn still_recalls(again: Str, shown: Picture?) -> Bool {
+  claim if succeeds { result == (shown is some(picture) and last_drew(picture)) }
+  claim before Algebra.enter(typed) { typed == again }
+
+  picture = shown else return false
+  ask(again) is :drawing(drawn) and drawn.picture == picture
+}
+
 fn changed(take picture: Picture, other: Reply, columns: Columns) -> Answer {
   Answer { picture, verdict: :changed(other.picture()), columns, was_widened: true, is_lost: true }
 }

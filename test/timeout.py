@@ -77,6 +77,18 @@ def test_console_that_dies_or_is_deaf_or_hangs_in_checking():
         expect_report(SLOW, 3, ["> 1 + 1", "verified: 2", f"> {problem}"], unreached=["2 + 2"])
 
 
+def test_last_answer_is_the_one_that_was_shown():
+    late = 'if line == "late": signal.signal(signal.SIGINT, lambda *_: None); signal.pause(); return "1"'
+    console = SLOW.replace("def answer(line):", f"def answer(line):\n    {late}")
+    expect_report(console, 1, [
+        "> 6", "verified: 6",
+        "> spin", TIMEOUT,
+        "> %*7", "verified: 42",
+        "> late", TIMEOUT,
+        "> %*7", "skipped: the last answer was lost in checking it, and this problem uses it",
+    ])
+
+
 def test_line_editor_that_echoes():
     console = SLOW.replace("import re,", "import os, readline, re,").replace("count += 1", "os.system('stty sane')")
     expect_report(console, 1, [
