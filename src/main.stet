@@ -69,12 +69,23 @@ fn solve_each(take problems: io.Reader, options: Options) -> Bool {
   }
 
   // A problem that uses the last answer is only typed if each answer that was lost has since been
-  // replaced by one that wasn't.
+  // replaced by one that wasn't. After an interrupt, it has to have been checked or replaced too.
   claim before solver.solve(statement, _) {
     if options.dialect().statement_in(options.again) is some(name)
         and dialect.mentions(statement, name) {
-      has_last_answer()
+      has_last_answer() and is_past_each_interrupt()
     }
+  }
+
+  // An interrupt only comes from solving a problem.
+  claim never uses Algebra.interrupt except [solver.solve]
+
+  // The last answer is asked for by one statement, and compared with one that was reported.
+  claim before solver.still_recalls(again, compared) {
+    options.dialect().is_one_statement(again)
+      and if compared is some(picture) {
+        any solver.solve returned answer { has_drawn(answer) and answer.picture == picture }
+      }
   }
 
   recall = options.dialect().statement_in(options.again)
@@ -84,6 +95,10 @@ fn solve_each(take problems: io.Reader, options: Options) -> Bool {
   var shown: Picture? = none, may_be_replaced = false
   while problems.read_line() is some(line) {
     invariant is_last_answer_lost or has_last_answer()
+    invariant is_last_answer_lost or may_be_replaced or is_past_each_interrupt()
+    invariant if shown is some(picture) {
+      any solver.solve returned answer { has_drawn(answer) and answer.picture == picture }
+    }
 
     problem = line.trim().utf8_lossy()
     if problem.is_empty() or problem.starts_with("#") { continue }
@@ -129,11 +144,21 @@ fn solve_each(take problems: io.Reader, options: Options) -> Bool {
 spec fn has_last_answer() -> Bool {
   after solver.solve returned answer {
     if answer.is_lost {
-      any solver.solve returned later {
-        later.verdict is not :complaint | :silence and not later.is_lost
-      }
+      any solver.solve returned later { has_drawn(later) and not later.is_lost }
     }
   }
+}
+
+spec fn is_past_each_interrupt() -> Bool {
+  after solver.solve returned answer {
+    if answer.verdict is :interrupted {
+      solver.still_recalls returned true or any solver.solve returned later { has_drawn(later) }
+    }
+  }
+}
+
+spec fn has_drawn(answer: solver.Answer) -> Bool {
+  answer.verdict is not :complaint | :silence | :interrupted
 }
 
 fn solve_file(file: Path?, options: Options) -> u8 {

@@ -40,8 +40,8 @@ pub fn solve(statement: Str, again: Str, edit ruler: Ruler) -> Answer {
       and redrawn.picture == result.picture
   }
 
-  // Whatever the verdict, the picture is what the console gave for the problem or its repeat.
-  claim if succeeds {
+  // Unless it was interrupted, the picture is what the console gave for the problem or its repeat.
+  claim if succeeds and result.verdict is not :interrupted {
     any Algebra.enter(typed) returned reply {
       (typed == statement or typed == again)
         and (reply == :complained(result.picture)
@@ -134,6 +134,7 @@ pub fn solve(statement: Str, again: Str, edit ruler: Ruler) -> Answer {
     match result.verdict {
       :complaint => Algebra.enter.calls.size == 1 and latest_answer() == :complained(result.picture)
       :too_wide => result.columns == 65_535
+      :interrupted => last Algebra.interrupt returned :stopped(line) and line == result.picture
       :unverified(text, other) => Algebra.enter.calls.get(times_asked(statement, again))
           is some(call)
         and call.args.statement == text
@@ -157,7 +158,7 @@ pub fn solve(statement: Str, again: Str, edit ruler: Ruler) -> Answer {
 
   // Unless the answer is marked as lost, it's the last thing that the console drew.
   claim if succeeds and not result.is_lost {
-    result.verdict is :complaint or last_drew(result.picture)
+    result.verdict is :complaint | :interrupted or last_drew(result.picture)
   }
 
   // It's lost after a mismatch, a change or a cut, and otherwise only if it was typed back in vain
@@ -178,10 +179,22 @@ pub fn solve(statement: Str, again: Str, edit ruler: Ruler) -> Answer {
     }
   }
 
-  // It gives up just when the console is lost.
+  // It gives up just when the console is lost, and no interrupt brings it back.
   claim fails
     == (Algebra.resize failed _
-      or any Algebra.enter returned reply { reply is not :drew(_) | :complained(_) })
+      or ((any Algebra.enter returned reply { reply is not :drew(_) | :complained(_) })
+        and not Algebra.interrupt returned :stopped(_)))
+
+  // The console is interrupted once at most, and only if the problem's first typing got no prompt.
+  claim Algebra.interrupt.calls.size <= 1
+  claim before Algebra.interrupt(typed) {
+    typed == statement and Algebra.enter.calls.size == 1 and is_first_reply_overdue()
+  }
+
+  // It always is then. That's the verdict if the prompt comes back, and nothing more is typed.
+  claim if succeeds { (result.verdict is :interrupted) == is_first_reply_overdue() }
+  claim not is_first_reply_overdue() or Algebra.interrupt called
+  claim before Algebra.enter(_) { Algebra.interrupt never called }
 
   // The problem is typed first, and each time that the window is widened, it's asked for again. If
   // that's by retyping it, it's retyped once more.
@@ -305,6 +318,10 @@ spec fn latest_answer() -> Algebra.enter? {
 // Its reply to the statement after that one.
 spec fn next_answer() -> Algebra.enter? {
   Algebra.enter.calls.get(Algebra.resize.calls.size + 1)?.result
+}
+
+spec fn is_first_reply_overdue() -> Bool {
+  Algebra.enter.calls.get(0)?.result is some(:lost(:no_prompt) | :timed_out | :canceled)
 }
 
 // How many statements come before the formula is typed back.
