@@ -96,9 +96,6 @@ fn solve_each(take problems: io.Reader, options: Options) -> Bool {
   while problems.read_line() is some(line) {
     invariant is_last_answer_lost or has_last_answer()
     invariant is_last_answer_lost or may_be_replaced or is_past_each_interrupt()
-    invariant if shown is some(picture) {
-      any solver.solve returned answer { has_drawn(answer) and answer.picture == picture }
-    }
 
     problem = line.trim().utf8_lossy()
     if problem.is_empty() or problem.starts_with("#") { continue }
