@@ -13,7 +13,9 @@ pub data FakeConsole {
   width: Columns = 80,
   indent: u8 = 0,
   overflow: Overflow = :wraps,
-  own_width: Int? = none,  // It drops what goes past this column, whatever the window's width.
+  own_width: Int? = none,   // It drops what goes past this column, whatever the window's width.
+  line_name: Text? = none,  // With "d", it remembers its answers as d1, d2 and so on.
+  answers: Int = 0,
 }
 
 pub FakeConsole is Algebra {
@@ -25,6 +27,11 @@ pub FakeConsole is Algebra {
     }
 
     tree = @calculator.answer(statement) catch _ { return :complained(Picture.of("no good")) }
+    @answers += 1
+    if @line_name is some(name) {
+      _ = @calculator.answer("{name}{@answers}: %") catch _ { panic("a line's name is a name") }
+    }
+
     block = drawing.draw(tree)
     room = @width - @indent - if @overflow is :clips_early { 1 } else { 0 }
     drawn = if @overflow is :wraps { block.wrapped(room) } else { block.text() }

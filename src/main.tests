@@ -169,7 +169,13 @@ test "a wrong command line or a missing file exits with 2" with scenarios {
 }
 
 // Solves the problems in one run, and returns the line that follows each heading.
-fn verdicts_for(take console: FakeConsole, problems: [Text], again: Str = "%") -> List<Text> {
+fn verdicts_for(
+  take console: FakeConsole,
+  problems: [Text],
+  again: Str = "%",
+  prompt: Filled = "#: ",
+  label: Filled? = none,
+) -> List<Text> {
   with Algebra = take console,
       Stdin = FakeStdin.new(problems.join("\n")),
       Stdout = FakeStdout.new(),
@@ -177,8 +183,9 @@ fn verdicts_for(take console: FakeConsole, problems: [Text], again: Str = "%") -
     _ = solve_each(io.stdin(), Options {
       console: none,
       arg: [],
+      prompt,
       again,
-      label: none,
+      label,
       error: [],
       pictures: false,
     })
@@ -379,4 +386,43 @@ test "an interrupt keeps the last answer, unless the console finished the proble
 
 test "an interrupt doesn't bring back a last answer that was lost" {
   expect verdicts_for(FakeConsole {}, ["0.5", "spin", "%*2"])[1..] == [timeout_line, lost_line]
+}
+
+const numbered_line =
+  "skipped: checking changes the console's line numbers, and this problem uses one"
+
+// In each, @ stands for the name that the console gives its lines, and # for a number.
+table Usage   | text: Str         | names_a_line: Bool {
+  alone       | "@#"              | true
+  in_a_sum    | "% + @#*2"        | true
+  argument    | "f(x, @#)"        | true
+  saved       | "r: @#"           | true
+  after_other | "a@# + @#x + @#"  | true
+  longer      | "a@# + @#x + @#_" | false
+  unnumbered  | "@ + #"           | false
+  by_name     | "r: r + #"        | false
+  last        | "% + #"           | false
+}
+
+type LineNumber = Int where 1 <= it <= 12
+type Usages = List<(Usage, LineNumber)> where it.size <= 6
+
+test "a problem that names a numbered line is skipped, and any other is answered as by hand" (
+  usages: Usages,
+) {
+  name = each("d", "%o", "out_2")
+  (prompt, label) = each(("(c#) ", "({name}#)"), ("{name}#> ", "="), ("#: ", "[#] {name}# ="))
+  problems = usages.map(((usage, number)) => usage.text.replace("@", name).replace("#", "{number}"))
+
+  var by_hand = Calculator()
+  _ = by_hand.answer("r: 0")
+  console = FakeConsole { calculator: by_hand, line_name: name }
+  verdicts = verdicts_for(console, problems, prompt: prompt, label: label)
+  for index, problem in problems {
+    if usages[index].0.names_a_line {
+      expect verdicts[index] == numbered_line
+    } else {
+      expect verdicts[index] == "verified: {formula.write(by_hand.answer(problem))}"
+    }
+  }
 }
