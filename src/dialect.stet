@@ -60,14 +60,40 @@ pub fn mentions(statement: [u8], text: [u8]) -> Bool {
   }
 
   for at in 0..statement.size - text.size + 1 {
-    if statement[at..at + text.size] == text
-        and not is_in_name(statement, at - 1)
-        and not is_in_name(statement, at + text.size) {
+    if statement[at..at + text.size] == text and stands_alone(statement, at, at + text.size) {
       return true
     }
   }
 
   false
+}
+
+// Whether the statement has a name that the prompt or the label numbers, as d1 is for (d#).
+pub fn Dialect.names_a_line(self, statement: [u8]) -> Bool {
+  for name in numbered_names("{@prompt} {@label else ""}") {
+    for at in 0..statement.size {
+      if matched_size(name, statement[at..]) is some(size)
+          and stands_alone(statement, at, at + size) {
+        return true
+      }
+    }
+  }
+
+  false
+}
+
+const number_chars = ascii_set("0123456789#")
+
+// Returns the names in the pattern that end in #. A number alone isn't a name.
+fn numbered_names(pattern: [u8]) -> List<List<u8>> {
+  pattern
+    .split_where(byte => byte != '#' and not expr.name_chars.has(byte))
+    .map(word => copy word.trim_start_chars(number_chars))
+    .filter(name => name.ends_with("#"))
+}
+
+fn stands_alone(statement: [u8], start: Int, end: Int) -> Bool {
+  not is_in_name(statement, end) and not is_in_name(statement, start - 1)
 }
 
 fn is_in_name(statement: [u8], at: Int) -> Bool {
@@ -148,9 +174,9 @@ fn Dialect.without_label(self, line: Str) -> Text {
 }
 
 // Returns how much of the start of the line matches the pattern.
-fn matched_size(pattern: Str, line: [u8]) -> Int? {
+fn matched_size(pattern: [u8], line: [u8]) -> Int? {
   var at = 0
-  for byte in pattern.bytes {
+  for byte in pattern {
     next = try line.get(at)
     if byte == '#' and next.is_digit() {
       at = line.skip(at, expr.digit_chars)

@@ -26,6 +26,14 @@ test mentions {
   "xa a a", "a a"      => true
 }
 
+test "only a name that ends in # numbers the lines" {
+  expect Dialect { label: each("d#", "(d#)", "→d# =", "#d#", "a# d#") }.names_a_line("1 + d12")
+  expect not Dialect { label: each("(#)", "d", "d[#]", "d#x", "d #", "ad#", "D#") }.names_a_line(
+    "1 + d12 + d12x + d[12]"
+  )
+  expect Dialect { label: "%# =" }.names_a_line("%1")
+}
+
 test "the echo and the label aren't part of the picture" {
   dialect = Dialect { label: "(d#)" }
   expect dialect.display_in("x^2;\n        2\n(d12)  x\n", "x^2").picture.rows == [" 2", "x"]

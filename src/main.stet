@@ -68,6 +68,9 @@ fn solve_each(take problems: io.Reader, options: Options) -> Bool {
     options.dialect().is_one_statement(statement) and options.dialect().is_one_statement(again)
   }
 
+  // A problem that names a numbered line is never typed.
+  claim before solver.solve(statement, _) { not options.dialect().names_a_line(statement) }
+
   // A problem that uses the last answer is only typed if each answer that was lost has since been
   // replaced by one that wasn't. After an interrupt, it has to have been checked or replaced too.
   claim before solver.solve(statement, _) {
@@ -103,6 +106,14 @@ fn solve_each(take problems: io.Reader, options: Options) -> Bool {
     io.write_stdout(report.heading(problem))
     statement = options.dialect().statement_in(problem) else {
       io.write_stdout("skipped: a problem has to be one statement, with no control characters\n")
+      all_verified = false
+      continue
+    }
+
+    if options.dialect().names_a_line(statement) {
+      io.write_stdout(
+        "skipped: checking changes the console's line numbers, and this problem uses one\n"
+      )
       all_verified = false
       continue
     }
