@@ -13,13 +13,17 @@ pub data FakeConsole {
   width: Columns = 80,
   indent: u8 = 0,
   overflow: Overflow = :wraps,
-  own_width: Int? = none,   // It drops what goes past this column, whatever the window's width.
+  own_width: Int? = none,  // It drops what goes past this column, whatever the window's width.
+  looks_before_prompt: Bool = false,  // That's when it reads the width, and not when it draws.
+  width_at_prompt: Columns = 80,
   line_name: Text? = none,  // With "d", it remembers its answers as d1, d2 and so on.
   answers: Int = 0,
 }
 
 pub FakeConsole is Algebra {
   pub fn enter(edit self, statement: Str) -> Algebra.enter {
+    columns = if @looks_before_prompt { @width_at_prompt } else { @width }
+    @width_at_prompt = @width
     if statement == "spin" { return :lost(:no_prompt) }
     if statement == "late" {
       _ = @enter("unseen")
@@ -33,7 +37,7 @@ pub FakeConsole is Algebra {
     }
 
     block = drawing.draw(tree)
-    room = @width - @indent - if @overflow is :clips_early { 1 } else { 0 }
+    room = columns - @indent - if @overflow is :clips_early { 1 } else { 0 }
     drawn = if @overflow is :wraps { block.wrapped(room) } else { block.text() }
     lines = drawn.lines().map(line => " ".repeat(@indent) + line.first_bytes(room))
     :drew(Display.of(lines.map(line => line.first_bytes(@own_width else line.size)).join("\n")))

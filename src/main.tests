@@ -303,6 +303,40 @@ test "part of an answer is never verified as the whole, wherever the console cut
   }
 }
 
+// A tree that's padded with a name of any size, so that it may need any of the first few windows.
+type Padding = Int where 1 <= it <= 1500
+type PaddedTrees = List<(samples.Steps, Padding)> where it.size <= 3
+
+test "an answer is whole and needs no wider a window, whenever the console looks at its width" (
+  trees: PaddedTrees,
+  indent: Indent,
+  overflow: Overflow,
+) {
+  var at_once = FakeConsole { indent, overflow }, ruler = Ruler()
+  var late = FakeConsole { indent, overflow, looks_before_prompt: true }, late_ruler = Ruler()
+  for (steps, padding) in trees {
+    problem = "{"x".repeat(padding)} + {formula.write(samples.tree_of(steps))}"
+    expected = with Algebra = edit at_once { solver.solve(problem, "%", edit ruler) }
+    answer = with Algebra = edit late { solver.solve(problem, "%", edit late_ruler) }
+    expect answer == expected
+  }
+}
+
+test "a problem that's retyped is verified whole or flagged, whenever the width is looked at" {
+  digits = "1234567890".repeat(33).first_bytes(each(80, 320) + each(-5..5))
+  problem = each("{digits}", "{digits}/x", "x + {digits}")
+  console = FakeConsole { overflow: each(Overflow.all), looks_before_prompt: true }
+  verdict = verdicts_for(console, [problem], again: "")[0]
+  expect verdict == "verified: {problem}" or verdict.starts_with("changed:")
+}
+
+test "the last answer is widened like any other, if it's the whole problem" {
+  var calculator = Calculator()
+  _ = calculator.answer("10^100")
+  console = FakeConsole { calculator, overflow: each(Overflow.all), looks_before_prompt: true }
+  expect verdicts_for(console, ["%"]) == ["verified: 1{"0".repeat(100)}"]
+}
+
 test "a picture is clipped just if it has ink in the last four columns that the console shows" {
   set_time_limit(120s)
   own_width = each(13, 60, 77, 78, 80, 81, 100, 318, 320, 700)
