@@ -35,8 +35,9 @@
 - A `!` has to touch its operand, so `n !` and `a != b` are unreadable.
 - In a formula, a factorial gets parentheses just where a power would, and its operand just where a base would.
 - The window starts at 80 columns, grows fourfold at a time, and never shrinks. It grows when a line, with its label and indent, has ink in the last four columns. Since a wrap may leave no mark, it also grows for a picture of several rows that fills about half of it.
+- In each wider window, `--again` is typed twice, since a console may only read the width before its next prompt. Both replies have to be the same answer, and the second is the one that's read.
 - The answer in the wider window has to have the same letters and digits as before, or be the earlier picture with what the edge had clipped off.
-- With `--again ''`, the problem is retyped in each wider window and once more in the last, where it has to draw the same picture both times. Any assignment in it is made each time.
+- With `--again ''`, the problem is retyped in each wider window and once more in the last, where it has to draw the same picture both times. Any assignment in it is made each time. A console that reads the width before its prompt may then get `changed`.
 - A carriage return and the same prompt, on the prompt's own line, are never an answer, not even a blank one.
 - After the window is widened, the same prompt with nothing above it is taken to have been redrawn, and the answer is still awaited.
 - A picture that would be `verified` or a `mismatch` is `clipped` if it has ink, counting its label and indent, in the last four columns of a console that's seen to cut its lines. A cut at the window's edge, or one column before it, doesn't count.

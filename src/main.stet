@@ -65,7 +65,8 @@ fn solve_each(take problems: io.Reader, options: Options) -> Bool {
 
   // Neither a problem nor its repeat can bring a second prompt by holding a second statement.
   claim before solver.solve(statement, again) {
-    options.dialect().is_one_statement(statement) and options.dialect().is_one_statement(again)
+    options.dialect().is_one_statement(statement)
+      and if again is some(text) { options.dialect().is_one_statement(text) }
   }
 
   // A problem that names a numbered line is never typed.
@@ -133,7 +134,7 @@ fn solve_each(take problems: io.Reader, options: Options) -> Bool {
       }
     }
 
-    answer = solver.solve(statement, recall else statement, edit ruler)
+    answer = solver.solve(statement, recall, edit ruler)
     io.write_stdout(report.describe(answer, always_draw: options.pictures))
     if answer.verdict is not :verified(_) { all_verified = false }
     match answer.verdict {

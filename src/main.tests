@@ -113,10 +113,10 @@ test "a wrapped answer is recalled with one terminator, even if --again has its 
   with_tool(() => {
     digits = "7".repeat(100)
     integer = "9".repeat(280)
-    Exec.register("algebra", replying([digits[..80], digits, digits, integer, digits]))
+    Exec.register("algebra", replying([digits[..80], digits, digits, digits, integer, digits]))
     expect run_command("solve --console algebra --again 'ws;'", input: "n")
       == CommandResult { stdout: "> n\nverified: {digits}\n  (window widened to 320 columns)\n" }
-    expect Exec.stdin_of(0) == "n;\nws;\n{digits};\n{integer};\n{digits};\n"
+    expect Exec.stdin_of(0) == "n;\nws;\nws;\n{digits};\n{integer};\n{digits};\n"
   })
 }
 

@@ -30,11 +30,11 @@ pub type Verdict =
   | interrupted  // The picture is the last line that the console had printed, if any.
 
 // `again` is the statement that redraws the last answer. Entering the problem a second time would
-// repeat its work, and any assignment in it, so that's only for a console that has no other way.
-pub fn solve(statement: Str, again: Str, edit ruler: Ruler) -> Answer {
+// repeat its work, and any assignment in it, so that's only for a console that has none.
+pub fn solve(statement: Str, again: Str?, edit ruler: Ruler) -> Answer {
   // A verified formula was typed after the problem, and the console drew the same picture from it.
   claim if succeeds and result.verdict is :verified(text) {
-    Algebra.enter.calls.get(times_asked(statement, again)) is some(call)
+    Algebra.enter.calls.get(times_asked(again)) is some(call)
       and call.args.statement == text
       and call.result is some(:drew(redrawn))
       and redrawn.picture == result.picture
@@ -43,7 +43,7 @@ pub fn solve(statement: Str, again: Str, edit ruler: Ruler) -> Answer {
   // Unless it was interrupted, the picture is what the console gave for the problem or its repeat.
   claim if succeeds and result.verdict is not :interrupted {
     any Algebra.enter(typed) returned reply {
-      (typed == statement or typed == again)
+      (typed == statement or again == typed)
         and (reply == :complained(result.picture)
           or (reply is :drew(drawn) and drawn.picture == result.picture))
     }
@@ -61,7 +61,7 @@ pub fn solve(statement: Str, again: Str, edit ruler: Ruler) -> Answer {
   // columns empty. A picture of several rows has to leave room for a second one beside it, unless
   // the window is as wide as it gets and the formula is verified.
   claim if succeeds and result.verdict is :verified(_) | :unverified(_, _) {
-    latest_answer() is some(:drew(drawn))
+    latest_answer(again) is some(:drew(drawn))
       and drawn.picture == result.picture
       and drawn.reach + 4 <= result.columns
       and (result.picture.height() <= 1
@@ -73,7 +73,7 @@ pub fn solve(statement: Str, again: Str, edit ruler: Ruler) -> Answer {
   // that's up to the window's edge. A picture is only called clipped if the console was seen to cut
   // a line short of that edge, and within four columns of the picture's end.
   claim if succeeds and result.verdict is :verified(_) | :unverified(_, _) | :clipped {
-    latest_answer() is some(:drew(drawn))
+    latest_answer(again) is some(:drew(drawn))
       and if result.verdict is :clipped {
         ruler.cut_in == result.columns
           and ruler.shown < drawn.reach + 4
@@ -98,14 +98,14 @@ pub fn solve(statement: Str, again: Str, edit ruler: Ruler) -> Answer {
   // If the problem had to be retyped, it gets a formula only if it drew the same picture twice
   // running.
   claim if succeeds and result.verdict is :verified(_) | :unverified(_, _) {
-    if result.was_widened and again == statement {
+    if result.was_widened and again is none {
       next_answer() is some(:drew(drawn)) and drawn.picture == result.picture
     }
   }
 
   // A picture that was drawn with room to spare gets the verdict that its readings call for: a
   // formula if it has one, unless it's clipped, and a flag if it has two.
-  claim if succeeds and latest_answer() is some(:drew(drawn)) {
+  claim if succeeds and latest_answer(again) is some(:drew(drawn)) {
     if result.verdict is not :changed(_) and has_room_to_spare(drawn, result.columns) {
       result.picture == drawn.picture
         and if drawn.picture.height() == 0 {
@@ -126,32 +126,30 @@ pub fn solve(statement: Str, again: Str, edit ruler: Ruler) -> Answer {
   // back.
   claim if succeeds and reader.read_picture(result.picture) is :ambiguous(_, _) {
     result.verdict is not :verified(_) | :unverified(_, _)
-      and Algebra.enter.calls.size <= times_asked(statement, again)
+      and Algebra.enter.calls.size <= times_asked(again)
   }
 
   // Each other flag has its cause in what the console did.
   claim if succeeds {
     match result.verdict {
-      :complaint => Algebra.enter.calls.size == 1 and latest_answer() == :complained(result.picture)
+      :complaint =>
+        Algebra.enter.calls.size == 1 and latest_answer(again) == :complained(result.picture)
       :too_wide => result.columns == 65_535
       :interrupted => last Algebra.interrupt returned :stopped(line) and line == result.picture
-      :unverified(text, other) => Algebra.enter.calls.get(times_asked(statement, again))
-          is some(call)
+      :unverified(text, other) => Algebra.enter.calls.get(times_asked(again)) is some(call)
         and call.args.statement == text
         and call.result is some(reply)
         and (reply == :complained(other)
           or (reply is :drew(drawn) and drawn.picture == other and other != result.picture))
       :changed(other) => result.was_widened
-        and (latest_answer() == :complained(other)
-          or (latest_answer() is some(:drew(drawn))
+        and Algebra.enter.calls.size <= times_asked(again)
+        and ((last Algebra.enter returned :complained(message) and message == other)
+          or (last_drew(other) and not window.has_same_characters(result.picture, other))
+          or (again is none
+            and next_answer() is some(:drew(drawn))
             and drawn.picture == other
-            and not window.has_same_characters(result.picture, other))
-          or (again == statement
-            and (next_answer() == :complained(other)
-              or (next_answer() is some(:drew(drawn))
-                and drawn.picture == other
-                and latest_answer() is some(:drew(earlier))
-                and earlier.picture != other))))
+            and latest_answer(again) is some(:drew(earlier))
+            and earlier.picture != other))
       else => true
     }
   }
@@ -196,26 +194,24 @@ pub fn solve(statement: Str, again: Str, edit ruler: Ruler) -> Answer {
   claim not is_first_reply_overdue() or Algebra.interrupt called
   claim before Algebra.enter(_) { Algebra.interrupt never called }
 
-  // The problem is typed first, and each time that the window is widened, it's asked for again. If
-  // that's by retyping it, it's retyped once more.
+  // The problem is typed first, and each time that the window is widened, it's asked for twice. If
+  // that's by retyping it, it's retyped once in each window, and once more in the last.
   claim before Algebra.enter(typed) {
     if Algebra.enter.calls.size == 0 {
       typed == statement
-    } else if Algebra.enter.calls.size == Algebra.resize.calls.size {
-      typed == again
-    } else if Algebra.enter.calls.size == Algebra.resize.calls.size + 1 {
-      if Algebra.resize.calls.size > 0 and again == statement { typed == statement }
+    } else if Algebra.enter.calls.size < times_asked(again) {
+      typed == (again else statement)
     }
   }
 
   // Once the formula has been typed back, nothing is typed but an integer and that formula.
   claim before Algebra.enter(typed) {
-    if Algebra.enter.calls.get(times_asked(statement, again)) is some(typed_back) {
+    if Algebra.enter.calls.get(times_asked(again)) is some(typed_back) {
       typed == typed_back.args.statement or every byte in typed.bytes { byte == '9' }
     }
   }
 
-  claim before Algebra.resize(_) { Algebra.enter.calls.size == Algebra.resize.calls.size + 1 }
+  claim before Algebra.resize(_) { Algebra.enter.calls.size == asked_in_widening(again) + 1 }
 
   claim if succeeds {
     if result.was_widened {
@@ -238,25 +234,34 @@ pub fn solve(statement: Str, again: Str, edit ruler: Ruler) -> Answer {
 
   first = display.picture
   while columns < window.max_columns and window.may_have_wrapped(display, columns) {
-    invariant Algebra.enter.calls.size == Algebra.resize.calls.size + 1
+    invariant Algebra.enter.calls.size == asked_in_widening(again) + 1
     invariant was_widened == (Algebra.resize.calls.size > 0)
-    invariant latest_answer() == :drew(display)
+    invariant latest_answer(again) == :drew(display)
 
     picture = display.picture
     narrow = columns
     columns = window.wider(narrow)
     Algebra.resize(columns)
     was_widened = true
-    display = match ask(again) {
+
+    // A console that reads the width before its prompt draws one more answer at the old width.
+    if again is some(recall) {
+      match ask(recall) {
+        :drawing(redrawn) if window.could_be_same_at_either_width(display, narrow, redrawn) => {}
+        other => return changed(picture, other, columns)
+      }
+    }
+
+    display = match ask(again else statement) {
       :drawing(redrawn) if window.could_be_same_answer(display, narrow, redrawn.picture) => redrawn
       other => return changed(picture, other, columns)
     }
   }
 
   // Retyping `n: -n` or `10*%` brings a new answer that can pass for the old one unwrapped. Only
-  // two answers in one window can be compared exactly.
-  if was_widened and again == statement {
-    match ask(again) {
+  // two answers in one window can be compared exactly. That also catches one at the old width.
+  if was_widened and again is none {
+    match ask(statement) {
       :drawing(redrawn) if redrawn.picture == display.picture => {}
       other => return changed(first, other, columns)
     }
@@ -310,12 +315,17 @@ spec fn has_room_to_spare(drawn: Display, columns: Int) -> Bool {
     and (drawn.picture.height() <= 1 or drawn.reach + drawn.picture.width() + 16 <= columns)
 }
 
-// The console's reply to the problem, or if the window was widened, its first reply after that.
-spec fn latest_answer() -> Algebra.enter? {
-  Algebra.enter.calls.get(Algebra.resize.calls.size)?.result
+// The answer is recalled twice in each wider window, or else the problem is retyped once.
+spec fn asked_in_widening(again: Str?) -> Int {
+  if again is none { Algebra.resize.calls.size } else { 2 * Algebra.resize.calls.size }
 }
 
-// Its reply to the statement after that one.
+// The console's reply to the last of those, or to the problem if the window wasn't widened.
+spec fn latest_answer(again: Str?) -> Algebra.enter? {
+  Algebra.enter.calls.get(asked_in_widening(again))?.result
+}
+
+// If the problem was retyped, its reply to the statement after that one.
 spec fn next_answer() -> Algebra.enter? {
   Algebra.enter.calls.get(Algebra.resize.calls.size + 1)?.result
 }
@@ -325,9 +335,8 @@ spec fn is_first_reply_overdue() -> Bool {
 }
 
 // How many statements come before the formula is typed back.
-spec fn times_asked(statement: Str, again: Str) -> Int {
-  Algebra.resize.calls.size
-    + if Algebra.resize.calls.size > 0 and again == statement { 2 } else { 1 }
+spec fn times_asked(again: Str?) -> Int {
+  asked_in_widening(again) + if Algebra.resize.calls.size > 0 and again is none { 2 } else { 1 }
 }
 
 spec fn last_drew(picture: Picture) -> Bool {

@@ -5,7 +5,7 @@ import ./stand_in/calculator { Calculator }
 with Algebra = FakeConsole {}
 
 // Solves a problem with nothing measured yet.
-fn solve_alone(statement: Str, again: Str = "%") -> Answer {
+fn solve_alone(statement: Str, again: Str? = "%") -> Answer {
   var ruler = Ruler()
   solve(statement, again, edit ruler)
 }
@@ -34,7 +34,7 @@ test "an ambiguous picture is flagged once it has been drawn whole" {
   name = "a".repeat(100)
   answer = solve_alone("{name}/b/c")
   expect answer.verdict == :ambiguous("{name}/(b/c)", "({name}/b)/c") and answer.columns == 320
-  expect typed() == ["{name}/b/c", "%"]
+  expect typed() == ["{name}/b/c", "%", "%"]
 }
 
 test "a minus that's lost in a bar doesn't get a formula verified" {
@@ -84,7 +84,7 @@ test "a wrapped answer is recalled in a wider window, so an assignment isn't mad
   _ = solve_alone("n: 1")
   answer = solve_alone("n: n*10^400")
   expect answer.verdict == :verified("1" + "0".repeat(400)) and answer.columns == 1280
-  expect typed()[4..7] == ["n: n*10^400", "%", "%"]
+  expect typed()[4..9] == ["n: n*10^400", "%", "%", "%", "%"]
 }
 
 test "every digit is kept, on either side of a window's edge" {
@@ -107,7 +107,7 @@ test "another answer isn't taken for the one that wrapped" {
 
 test "a retyped problem's second answer isn't taken for the rest of its first" {
   _ = solve_alone("10^75")
-  answer = solve_alone("%*10", again: "%*10")
+  answer = solve_alone("%*10", again: none)
   expect answer.verdict is :changed(_) and answer.picture.text() == "1" + "0".repeat(76)
 }
 
@@ -123,7 +123,7 @@ test "a formula is the problem's own answer, even if asking again would change t
   _ = Algebra.calculator.answer(start)
 
   is_retyped = each(true, false)
-  verdict = solve_alone(problem, again: if is_retyped { problem } else { "%" }).verdict
+  verdict = solve_alone(problem, again: if is_retyped { none } else { "%" }).verdict
   if verdict is :changed(_) {
     expect is_retyped and step != "n"
   } else {
@@ -153,8 +153,7 @@ test "an answer that even the widest window clips at a blank gets no formula" {
 
 test "a console that ignores its window's size gets no formula" {
   wrapped = Display.of("1".repeat(80) + "\n234")
-  Algebra.enter.answer_next(:drew(wrapped))
-  Algebra.enter.answer_next(:drew(wrapped))
+  for _ in 0..3 { Algebra.enter.answer_next(:drew(wrapped)) }
   expect solve_alone("x")
     == Answer { picture: wrapped.picture, verdict: :unreadable, columns: 320, was_widened: true }
 }
@@ -201,6 +200,16 @@ test "a console that's one answer behind never gets another problem's formula ve
         expect text == formula.write(reference.answer(problem.text))
       }
     }
+  }
+}
+
+test "a complaint about the first recall isn't passed over, since it may be the problem's own" {
+  var source = FakeConsole {}
+  owed = source.enter("1/0")
+  with Algebra = LateConsole { console: FakeConsole {}, statements_in_step: 0, owed } {
+    var ruler = Ruler()
+    _ = solve("10^100", "%", edit ruler)
+    expect solve("1/0", "%", edit ruler).verdict is :changed(_)
   }
 }
 
@@ -292,6 +301,6 @@ test "time that runs out in asking again, typing back or measuring brings no int
   }
 
   Algebra.enter.answer_next(:lost(:no_prompt))
-  expect solve_alone("n", again: "n") fails Loss.no_prompt
+  expect solve_alone("n", again: each(none, "%")) fails Loss.no_prompt
   expect Algebra.interrupt never called
 }

@@ -34,6 +34,12 @@ pub fn could_be_same_answer(narrow: Display, columns: Columns, wide: Picture) ->
     or (is_at_edge(narrow, columns) and wide.clipped(narrow.picture.width()) == narrow.picture)
 }
 
+// `redrawn` may still be at the narrow width, where a label that has grown leaves room for less.
+pub fn could_be_same_at_either_width(narrow: Display, columns: Columns, redrawn: Display) -> Bool {
+  could_be_same_answer(narrow, columns, redrawn.picture)
+    or could_be_same_answer(redrawn, columns, narrow.picture)
+}
+
 pub fn has_same_characters(one: Picture, other: Picture) -> Bool {
   letters_and_digits(one) == letters_and_digits(other)
 }
