@@ -40,6 +40,10 @@ while True:
     print(text)
 """
 NUMBERED = "skipped: checking changes the console's line numbers, and this problem uses one"
+LOST = "skipped: the last answer was lost in checking it, and this problem uses it"
+TIMEOUT = "timeout: the console took too long, and was interrupted"
+UNREADABLE = "unreadable: no formula fits this picture"
+HELP = ["> help", UNREADABLE, "  | See the manual."]
 
 
 def expect_report(exit_code, lines, *options, **habits):
@@ -88,6 +92,28 @@ def test_width_that_is_read_before_the_prompt_while_the_label_grows():
         for count in range(5):
             lines = ["> 1", "verified: 1"] * count + ["> 2^300", f"verified: {2**300}", "  (window widened to 320 columns)"]
             expect_report(0, lines, "--label", "(d#)", width=width, label="(d#) ")
+
+
+def test_message_after_a_rounded_answer():
+    expect_report(1, [
+        "> 1/3", "verified: 0.33",
+        *HELP,
+        "> %*300", LOST,
+        "> {4, 6}", UNREADABLE, "  | {4, 6}",
+        "> max(%)", "verified: 6",
+        *HELP,
+        "> %*7", "verified: 42",
+    ])
+
+
+def test_message_after_a_late_answer():
+    expect_report(1, [
+        "> 6", "verified: 6",
+        "> slow", TIMEOUT,
+        *HELP,
+        "> %*7", LOST,
+        "> 2 + 3", "verified: 5",
+    ], "--timeout", "2s")
 
 
 # They mostly wait, so they run side by side.
