@@ -1,4 +1,5 @@
 import ./algebra { Algebra }
+import ./formula
 import ./picture { Display, Picture }
 import ./stand_in/calculator { Calculator }
 import ./stand_in/drawing
@@ -8,6 +9,7 @@ import ./window { Columns }
 pub type Overflow = wraps | clips | clips_early
 
 // The stand-in, without a terminal. It never finishes `spin`, and finishes `late` too late.
+// It draws a call of `set` in a notation that's unreadable.
 pub data FakeConsole {
   calculator: Calculator = Calculator(),
   width: Columns = 80,
@@ -30,11 +32,15 @@ pub FakeConsole is Algebra {
       return :lost(:no_prompt)
     }
 
+    if message_for(statement) is some(message) { return :drew(Display.of(message)) }
+
     tree = @calculator.answer(statement) catch _ { return :complained(Picture.of("no good")) }
     @answers += 1
     if @line_name is some(name) {
       _ = @calculator.answer("{name}{@answers}: %") catch _ { panic("a line's name is a name") }
     }
+
+    if tree is :call("set", _) { return :drew(Display.of("<{formula.write(tree)}>")) }
 
     block = drawing.draw(tree)
     room = columns - @indent - if @overflow is :clips_early { 1 } else { 0 }
@@ -46,4 +52,12 @@ pub FakeConsole is Algebra {
   fn interrupt(self, _statement: Str) -> Algebra.interrupt { :stopped(Picture.of("")) }
   fn columns(self) -> Columns { @width }
   fn resize(edit self, columns: Columns) { @width = columns }
+}
+
+// These leave the last answer alone. One is unreadable, one is ambiguous, and one is verified.
+pub table message_for(statement: Str) -> Str? {
+  "help"                => "See the manual."
+  "menu"                => "one\n---\ntwo\n---\nsix"
+  "what" or "Not*known" => "Not known"
+  else                  => none
 }

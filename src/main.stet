@@ -81,6 +81,15 @@ fn solve_each(take problems: io.Reader, options: Options) -> Bool {
     }
   }
 
+  // What's drawn may only be a message. So once an answer is lost or a problem is interrupted, the
+  // last answer isn't used until the console has redrawn it.
+  claim before solver.solve(statement, _) {
+    if options.dialect().statement_in(options.again) is some(name)
+        and dialect.mentions(statement, name) {
+      is_past_each_doubt()
+    }
+  }
+
   // An interrupt only comes from solving a problem.
   claim never uses Algebra.interrupt except [solver.solve]
 
@@ -163,6 +172,12 @@ spec fn is_past_each_interrupt() -> Bool {
     if answer.verdict is :interrupted {
       solver.still_recalls returned true or any solver.solve returned later { has_drawn(later) }
     }
+  }
+}
+
+spec fn is_past_each_doubt() -> Bool {
+  after solver.solve returned answer {
+    if answer.is_lost or answer.verdict is :interrupted { solver.still_recalls returned true }
   }
 }
 

@@ -243,6 +243,58 @@ test "a verified formula is what the student would get by hand, whatever came be
   }
 }
 
+table Step | text: Str {
+  exact    | "n: n + 1"
+  rounded  | "0.5"
+  stale    | "y"
+  strange  | "set(n)"
+  tower    | "n/b/c"
+  help     | "help"
+  menu     | "menu"
+  unknown  | "what"
+  mistake  | "1/0"
+  endless  | "spin"
+  late     | "late"
+  use_last | "f(%)"
+}
+
+type Steps = List<Step> where it.size <= 10
+
+test "% is the last real answer that was shown, or is skipped, whatever messages come between" (
+  steps: Steps,
+) {
+  var by_hand = Calculator()
+  for statement in ["y: x + 1", "x: 2", "n: 1"] { _ = by_hand.answer(statement) }
+
+  // The console is measured first, since that would put an integer in the last answer's place.
+  all_steps = [Step.exact] + steps + [Step.use_last]
+  problems = all_steps.map(step => copy step.text)
+  verdicts = verdicts_for(FakeConsole { calculator: by_hand }, problems)
+
+  // A timeout straight after a message may cost a good last answer, as NOTES.md says.
+  var is_lost = false, follows_a_message = false, may_be_skipped = false
+  for index, step in all_steps {
+    line = verdicts[index]
+    if step is :use_last {
+      if is_lost { expect line == lost_line }
+      if not is_lost and not may_be_skipped { expect line != lost_line }
+    }
+
+    if line == lost_line or step is :mistake { continue }
+    match step {
+      :help | :menu | :unknown => follows_a_message = true
+      :endless => if follows_a_message { may_be_skipped = true }
+      :late => is_lost = true
+      else => {
+        answer = formula.write(by_hand.answer(step.text))
+        if line.starts_with("verified") { expect line == "verified: {answer}" }
+        is_lost = step is :rounded | :stale
+        (follows_a_message, may_be_skipped) = (false, false)
+      }
+    }
+  }
+}
+
 test "a decimal loses the last answer, but not one that was given a name" {
   problems: List<Text> = ["0.50 + 2*3", "%*2", "r: 9.5E-7/x", "[r, 2.5b3]", "%[1]", "2 + 3", "%*2"]
   expect verdicts_for(FakeConsole {}, problems) == [
