@@ -1,7 +1,7 @@
 # Notes
 
 ## Open questions
-- **Should `%` be skipped after a `timeout` that may have replaced it?** The ticket says to go on as after an error, which leaves `%` alone. But a console may finish the problem in spite of the interrupt, and `%` is then an answer that I never saw, against rule 7. So the next problem that uses `%` is typed only if `%` still draws the last answer that I was shown. If I haven't been shown any, it's skipped.
+- **Should `%` be usable after a message and then a `timeout`?** The ticket has a message leave a good `%` usable, and has `%` after a `timeout` stay as built. So `6`, `help`, a timeout, `%*7` is still skipped. By then, `help`'s message can't be told from a real answer that a late 6 has replaced, and rule 7 comes first. Typing `%` after every answer would tell them apart, even in runs that never use it.
 
 ## Rules that must always hold
 1. A formula is marked verified only if the console redrew the same picture from it.
@@ -44,6 +44,7 @@
 - To see a cut, an integer of at least 79 nines is typed after a formula, and then the formula again. That's done for the first formula, and then only for a picture that comes near the end of what's been measured. It changes no variable, and never widens the window.
 - Asking again, typing back and measuring are statements like any other. They advance the console's line numbers.
 - The last answer is also lost after `wrapped` or `verified`, if the formula drew something else when it was last typed, as `%` does after measuring. It's lost once a formula with a decimal is typed back, and never after `ambiguous` or `unreadable`.
+- A real answer that comes with a warning, in one picture, doesn't bring back a last answer that was lost, since `%` doesn't redraw the warning.
 - A problem uses the last answer if it has the `--again` text, less any terminator, with no ASCII letter, digit, `_` or `%` touching either end.
 - A numbered line's name is told from a longer name in the same way, and its case has to match. That skip comes before the one for a lost last answer, and leaves the last answer alone.
 - Nothing extra is typed to catch a stray prompt, so rule 6 has the limit that README.md gives.

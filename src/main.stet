@@ -72,15 +72,6 @@ fn solve_each(take problems: io.Reader, options: Options) -> Bool {
   // A problem that names a numbered line is never typed.
   claim before solver.solve(statement, _) { not options.dialect().names_a_line(statement) }
 
-  // A problem that uses the last answer is only typed if each answer that was lost has since been
-  // replaced by one that wasn't. After an interrupt, it has to have been checked or replaced too.
-  claim before solver.solve(statement, _) {
-    if options.dialect().statement_in(options.again) is some(name)
-        and dialect.mentions(statement, name) {
-      has_last_answer() and is_past_each_interrupt()
-    }
-  }
-
   // What's drawn may only be a message. So once an answer is lost or a problem is interrupted, the
   // last answer isn't used until the console has redrawn it.
   claim before solver.solve(statement, _) {
@@ -93,22 +84,22 @@ fn solve_each(take problems: io.Reader, options: Options) -> Bool {
   // An interrupt only comes from solving a problem.
   claim never uses Algebra.interrupt except [solver.solve]
 
-  // The last answer is asked for by one statement, and compared with one that was reported.
+  // The last answer is asked for by one statement, and compared with ones that were reported.
   claim before solver.still_recalls(again, compared) {
     options.dialect().is_one_statement(again)
-      and if compared is some(picture) {
-        any solver.solve returned answer { has_drawn(answer) and answer.picture == picture }
-      }
+      and every picture in compared { is_still_good(picture) }
   }
 
   recall = options.dialect().statement_in(options.again)
-  var all_verified = true, is_last_answer_lost = false, ruler = Ruler()
+  var all_verified = true, ruler = Ruler()
 
-  // A console may finish a problem in spite of an interrupt, and keep an answer that's never shown.
-  var shown: Picture? = none, may_be_replaced = false
+  // Checking may replace the last answer, and so may a problem that's finished in spite of an
+  // interrupt. It's then in doubt until the console redraws one of the pictures in `shown`. There
+  // may be several, since a message looks like an answer and leaves the last one alone.
+  var shown = List<Picture>(), is_in_doubt = false
   while problems.read_line() is some(line) {
-    invariant is_last_answer_lost or has_last_answer()
-    invariant is_last_answer_lost or may_be_replaced or is_past_each_interrupt()
+    invariant is_in_doubt or is_past_each_doubt()
+    invariant every picture in shown { is_still_good(picture) }
 
     problem = line.trim().utf8_lossy()
     if problem.is_empty() or problem.starts_with("#") { continue }
@@ -128,13 +119,10 @@ fn solve_each(take problems: io.Reader, options: Options) -> Bool {
       continue
     }
 
-    if recall is some(name) and dialect.mentions(statement, name) {
-      if may_be_replaced and not is_last_answer_lost {
-        is_last_answer_lost = not solver.still_recalls(name, shown)
-        may_be_replaced = false
-      }
-
-      if is_last_answer_lost {
+    if is_in_doubt and recall is some(name) and dialect.mentions(statement, name) {
+      is_in_doubt = not solver.still_recalls(name, shown)
+      if is_in_doubt {
+        shown.clear()
         io.write_stdout(
           "skipped: the last answer was lost in checking it, and this problem uses it\n"
         )
@@ -148,30 +136,27 @@ fn solve_each(take problems: io.Reader, options: Options) -> Bool {
     if answer.verdict is not :verified(_) { all_verified = false }
     match answer.verdict {
       :complaint | :silence => {}
-      :interrupted => may_be_replaced = true
-      else => {
-        (is_last_answer_lost, may_be_replaced) = (answer.is_lost, false)
-        shown = answer.picture
-      }
+      // Its late answer could look like an earlier one.
+      :interrupted => (shown, is_in_doubt) = (copy shown.last_items(1), true)
+      _ if answer.is_lost => (shown, is_in_doubt) = ([], true)
+      _ if is_in_doubt => shown.push(answer.picture)
+      else => shown = [answer.picture]
     }
   }
 
   all_verified
 }
 
-spec fn has_last_answer() -> Bool {
-  after solver.solve returned answer {
-    if answer.is_lost {
-      any solver.solve returned later { has_drawn(later) and not later.is_lost }
-    }
+// Whether the picture was reported as an answer that wasn't lost, and none has been lost since.
+spec fn is_still_good(picture: Picture) -> Bool {
+  was_shown(picture) and after solver.solve returned answer {
+    if answer.is_lost { was_shown(picture) }
   }
 }
 
-spec fn is_past_each_interrupt() -> Bool {
-  after solver.solve returned answer {
-    if answer.verdict is :interrupted {
-      solver.still_recalls returned true or any solver.solve returned later { has_drawn(later) }
-    }
+spec fn was_shown(picture: Picture) -> Bool {
+  any solver.solve returned answer {
+    has_drawn(answer) and not answer.is_lost and answer.picture == picture
   }
 }
 

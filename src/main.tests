@@ -329,10 +329,10 @@ test "no problem is skipped if the last answer has no name" {
 test "the last answer stays lost through a blank, and is back after an unreadable one"
     with scenarios {
   with_tool(() => {
-    Exec.register("algebra", replying(["x", "y", nines, "y", "", "x < 1", "x < 2"]))
+    Exec.register("algebra", replying(["x", "y", nines, "y", "", "x < 1", "x < 1", "x < 2"]))
     ended = run_command("solve --console algebra", input: "a\nb\n% + 1\nc\n% + 2")
     expect ended.exit_code == 1 and ended.stdout.count(lost_line) == 1
-    expect Exec.stdin_of(0) == "a;\nx;\n{nines};\nx;\nb;\nc;\n% + 2;\n"
+    expect Exec.stdin_of(0) == "a;\nx;\n{nines};\nx;\nb;\nc;\n%;\n% + 2;\n"
   })
 }
 
@@ -468,6 +468,10 @@ test "an interrupt keeps the last answer, unless the console finished the proble
     "verified: 5",
     "verified: 10",
   ]
+}
+
+test "a late answer doesn't pass for the last one by looking like an earlier one" {
+  expect verdicts_for(FakeConsole {}, ["unseen", "set(1)", "late", "f(%)"])[3] == lost_line
 }
 
 test "an interrupt doesn't bring back a last answer that was lost" {

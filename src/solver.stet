@@ -297,13 +297,15 @@ pub fn solve(statement: Str, again: Str?, edit ruler: Ruler) -> Answer {
   Answer { picture: display.picture, verdict, columns, was_widened, is_lost }
 }
 
-// Whether the console's last answer is still the one that was shown, if any was.
-pub fn still_recalls(again: Str, shown: Picture?) -> Bool {
-  claim if succeeds { result == (shown is some(picture) and last_drew(picture)) }
+// Whether the console's last answer is one of those that were shown.
+pub fn still_recalls(again: Str, shown: [Picture]) -> Bool {
+  claim if succeeds {
+    result == any picture in shown { last_drew(picture) }
+  }
+
   claim before Algebra.enter(typed) { typed == again }
 
-  picture = shown else return false
-  ask(again) is :drawing(drawn) and drawn.picture == picture
+  not shown.is_empty() and ask(again) is :drawing(drawn) and shown.has(drawn.picture)
 }
 
 fn changed(take picture: Picture, other: Reply, columns: Columns) -> Answer {
