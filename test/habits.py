@@ -73,6 +73,7 @@ def test_numbered_lines_whose_names_begin_with_the_last_answer():
         "> d1 + d2", "verified: d1 + d2",
         "> 1/3", "verified: 0.33",
         "> % + %o2", NUMBERED,
+        "> 2%o12", NUMBERED,
         "> %i", "verified: %i",
     ], "--prompt", "(%i#) ", "--label", "(%o#)", prompt="(%i#) ", label="(%o#) ")
 
@@ -114,6 +115,17 @@ def test_message_after_a_late_answer():
         "> %*7", LOST,
         "> 2 + 3", "verified: 5",
     ], "--timeout", "2s")
+
+
+def test_number_straight_before_the_last_answer():
+    expect_report(1, ["> 1/3", "verified: 0.33", "> 300*%", LOST, "> 300%", LOST])
+    expect_report(1, [
+        "> 1/3", "verified: 0.33",
+        "> 300ws", LOST,
+        "> news + x2ws", "verified: news + x2ws",
+        "> 5", "verified: 5",
+        "> 3ws", "verified: 15",
+    ], "--again", "ws", last="ws")
 
 
 # They mostly wait, so they run side by side.
