@@ -13,7 +13,7 @@
 7. `%` in my problem means the last answer that I was shown, or else the problem is skipped.
 8. A console that answers in time is never interrupted.
 9. Each problem is interrupted once at most, and no wait goes on for ever.
-10. A problem that names a numbered line is never typed.
+10. A problem that names a numbered line, or a last answer that was lost, is never typed.
 
 ## Other rules
 - No particular console is meant. The pictures follow the common style of Macsyma and REDUCE, and the prompt and other habits are options.
@@ -45,7 +45,7 @@
 - Asking again, typing back and measuring are statements like any other. They advance the console's line numbers.
 - The last answer is also lost after `wrapped` or `verified`, if the formula drew something else when it was last typed, as `%` does after measuring. It's lost once a formula with a decimal is typed back, and never after `ambiguous` or `unreadable`.
 - A real answer that comes with a warning, in one picture, doesn't bring back a last answer that was lost, since `%` doesn't redraw the warning.
-- A problem uses the last answer if it has the `--again` text, less any terminator, with no ASCII letter, digit, `_` or `%` touching either end.
+- A problem uses the last answer if it has the `--again` text, less any terminator, with no ASCII letter, digit, `_` or `%` touching either end. A number that begins the word doesn't count as touching, so `300%`, `1.5e3%` and `2ws` use it, and `x2ws` doesn't.
 - A numbered line's name is told from a longer name in the same way, and its case has to match. That skip comes before the one for a lost last answer, and leaves the last answer alone.
 - Nothing extra is typed to catch a stray prompt, so rule 6 has the limit that README.md gives.
 - To interrupt is to type Ctrl-C on the console's terminal, even in the middle of a long problem. It can't overtake more than 4 KB that the console has left unread.

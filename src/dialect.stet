@@ -51,11 +51,12 @@ fn Dialect.has_terminator(self, text: Str) -> Bool {
   }
 }
 
-// Whether the text is in the statement, and not just as part of a longer name, as % is in %pi.
+// Whether the text is in the statement, and not just as part of a longer name, as % is in %pi. A
+// console may multiply without a sign, so it's in 300%.
 pub fn mentions(statement: [u8], text: [u8]) -> Bool {
   claim result == any at in 0..=statement.size - text.size {
     statement[at..at + text.size] == text
-      and (at == 0 or not expr.name_chars.has(statement[at - 1]))
+      and is_past_a_number_at_most(statement, at)
       and (at + text.size == statement.size or not expr.name_chars.has(statement[at + text.size]))
   }
 
@@ -93,7 +94,35 @@ fn numbered_names(pattern: [u8]) -> List<List<u8>> {
 }
 
 fn stands_alone(statement: [u8], start: Int, end: Int) -> Bool {
-  not is_in_name(statement, end) and not is_in_name(statement, start - 1)
+  not is_in_name(statement, end) and may_begin_name(statement, start)
+}
+
+fn may_begin_name(statement: [u8], at: Int) -> Bool {
+  require 0 <= at <= statement.size
+  claim result == is_past_a_number_at_most(statement, at)
+
+  var before = statement[..at].trim_end_chars(expr.digit_chars)
+  if before.size < at and before is [.., '0'..='9', 'e' | 'E' | 'b'] {
+    before = before[..before.size - 1].trim_end_chars(expr.digit_chars)
+  }
+
+  not is_in_name(statement, before.size - 1)
+}
+
+// The word so far is empty, or is digits, or is digits with an exponent, as in 1.5e3.
+spec fn is_past_a_number_at_most(statement: [u8], at: Int) -> Bool {
+  any start in 0..=at {
+    (start == 0 or not expr.name_chars.has(statement[start - 1]))
+      and (has_only_digits(statement, start, at) or any letter in start + 1..at - 1 {
+        statement[letter] is 'e' | 'E' | 'b'
+          and has_only_digits(statement, start, letter)
+          and has_only_digits(statement, letter + 1, at)
+      })
+  }
+}
+
+spec fn has_only_digits(statement: [u8], start: Int, end: Int) -> Bool {
+  every at in start..end { statement[at] is '0'..='9' }
 }
 
 fn is_in_name(statement: [u8], at: Int) -> Bool {

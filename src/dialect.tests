@@ -14,16 +14,18 @@ test "a problem is one statement, with or without its terminator" {
 }
 
 test mentions {
-  "%", "%"             => true
-  "2*%", "%"           => true
-  "f(%, 1)", "%"       => true
-  "%pi + %", "%"       => true
-  "%pi + a% + %%", "%" => false
-  "%1 + 1% + %_", "%"  => false
-  "rows + ws", "ws"    => true
-  "rows + ws2", "ws"   => false
-  "w", "ws"            => false
-  "xa a a", "a a"      => true
+  "%", "%"                 => true
+  "2*%", "%"               => true
+  "f(%, 1)", "%"           => true
+  "%pi + %", "%"           => true
+  "%pi + a% + %%", "%"     => false
+  "%1 + x1% + %_", "%"     => false
+  "1%", "%"                => true
+  "e5% + 2e% + x2e5%", "%" => false
+  "rows + ws", "ws"        => true
+  "rows + ws2", "ws"       => false
+  "w", "ws"                => false
+  "xa a a", "a a"          => true
 }
 
 // A console splits a word into a number and then a name, either of which may be missing.
