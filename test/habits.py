@@ -128,6 +128,16 @@ def test_number_straight_before_the_last_answer():
     ], "--again", "ws", last="ws")
 
 
+def test_ctrl_c_that_is_kept_for_the_next_statement():
+    for options in ([], ["--error", "Interrupted"], ["--again", ""]):
+        expect_report(1, [
+            "> n: 1", "verified: 1",
+            "> slow", TIMEOUT,
+            "> n: n + 4", "verified: 5",
+            "> n*2", "verified: 10",
+        ], "--timeout", "2s", *options, held="yes")
+
+
 # They mostly wait, so they run side by side.
 with ThreadPoolExecutor(4) as pool:
     list(pool.map(lambda test: test(), [test for name, test in globals().items() if name.startswith("test_")]))
