@@ -8,6 +8,9 @@ import ./window { Columns }
 // What a console does with a line that's too long. One that clips may leave its last column unused.
 pub type Overflow = wraps | clips | clips_early
 
+// What a console says when it abandons a statement for a Ctrl-C that it had kept.
+pub type Excuse = message | complaint | nothing
+
 // The stand-in, without a terminal. It never finishes `spin`, and finishes `late` too late.
 // It draws a call of `set` in a notation that's unreadable.
 pub data FakeConsole {
@@ -20,12 +23,22 @@ pub data FakeConsole {
   width_at_prompt: Columns = 80,
   line_name: Text? = none,  // With "d", it remembers its answers as d1, d2 and so on.
   answers: Int = 0,
+  excuse: Excuse? = none,  // With one, it keeps each Ctrl-C for its next statement.
+  has_ctrl_c: Bool = false,
 }
 
 pub FakeConsole is Algebra {
   pub fn enter(edit self, statement: Str) -> Algebra.enter {
     columns = if @looks_before_prompt { @width_at_prompt } else { @width }
     @width_at_prompt = @width
+    if replace(edit @has_ctrl_c, false) and @excuse is some(excuse) {
+      return match excuse {
+        :message => :drew(Display.of("Interrupted"))
+        :complaint => :complained(Picture.of("Interrupted"))
+        :nothing => :drew(Display.of(""))
+      }
+    }
+
     if statement == "spin" { return :lost(:no_prompt) }
     if statement == "late" {
       _ = @enter("unseen")
@@ -49,7 +62,11 @@ pub FakeConsole is Algebra {
     :drew(Display.of(lines.map(line => line.first_bytes(@own_width else line.size)).join("\n")))
   }
 
-  fn interrupt(self, _statement: Str) -> Algebra.interrupt { :stopped(Picture.of("")) }
+  fn interrupt(edit self, _statement: Str) -> Algebra.interrupt {
+    @has_ctrl_c = true
+    :stopped(Picture.of(""))
+  }
+
   fn columns(self) -> Columns { @width }
   fn resize(edit self, columns: Columns) { @width = columns }
 }

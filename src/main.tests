@@ -2,7 +2,7 @@
 import exec { Script, ScriptStep }
 import system { FakeDisk, FakeStdin, FakeStdout }
 import server/scenarios { CommandResult, run_command }
-import ./fake_console { FakeConsole, Overflow }
+import ./fake_console { Excuse, FakeConsole, Overflow }
 import ./formula
 import ./samples
 import ./stand_in/calculator { Calculator }
@@ -468,6 +468,31 @@ test "an interrupt keeps the last answer, unless the console finished the proble
     "verified: 5",
     "verified: 10",
   ]
+}
+
+// Returns the verdicts for the steps, and last for n, which counts how often `exact` was worked.
+fn verdicts_for_steps(steps: Steps, excuse: Excuse?, again: Str) -> List<Text> {
+  start: List<Text> = ["y: x + 1", "x: 2", "n: 1"]
+  problems = start + steps.map(step => copy step.text) + ["n"]
+  copy verdicts_for(FakeConsole { excuse }, problems, again)[start.size..]
+}
+
+test "a Ctrl-C that the console keeps changes no verdict, and each problem is worked once" (
+  steps: Steps,
+  excuse: Excuse,
+) {
+  verdicts = verdicts_for_steps(steps, excuse, "%")
+  expect verdicts == verdicts_for_steps(steps, none, "%")
+  expect verdicts[steps.size] == "verified: {1 + steps.count(step => step is :exact)}"
+}
+
+test "with no --again, a timeout changes no later verdict if the console didn't finish" (
+  steps: Steps,
+  excuse: Excuse?,
+) {
+  finished = steps.filter(step => step is not :endless | :late)
+  verdicts = verdicts_for_steps(steps.filter(step => step is not :late), excuse, "")
+  expect verdicts.filter(line => line != timeout_line) == verdicts_for_steps(finished, none, "")
 }
 
 test "a late answer doesn't pass for the last one by looking like an earlier one" {
