@@ -14,6 +14,7 @@
 8. A console that answers in time is never interrupted.
 9. Each problem is interrupted once at most, and no wait goes on for ever.
 10. A problem that names a numbered line, or a last answer that was lost, is never typed.
+11. A Ctrl-C that the console kept for its next statement never costs another problem its answer.
 
 ## Other rules
 - No particular console is meant. The pictures follow the common style of Macsyma and REDUCE, and the prompt and other habits are options.
@@ -51,6 +52,8 @@
 - To interrupt is to type Ctrl-C on the console's terminal, even in the middle of a long problem. It can't overtake more than 4 KB that the console has left unread.
 - After an interrupt, the prompt may come on the line that the console had left unfinished. A late answer isn't shown, and the problem is still a `timeout`.
 - A late answer and the interrupt may each bring a prompt. So once one is back, the tool waits until the console has been quiet for 1 s, or for `--timeout` if that's less, and drops what comes up to its last prompt. That can take the wait past `--timeout`, by that much at most.
+- After a `timeout`, a spare statement is typed before the next problem, and its reply is dropped. It's `--again`. With `--again ''`, it's whatever is likeliest to keep the last answer: that answer's formula if it was verified, `%` if it wasn't, and `0` if there's been none.
+- If the spare statement takes too long, as when the late answer is slow to draw, it's interrupted once and `0` is typed in its place. That loses the last answer. If `0` takes too long as well, the run stops.
 - The line that's quoted for a `timeout` keeps any label. An echo that's only begun isn't quoted. If the run stops, its message gives the last line from before the interrupt.
 - If the console ends, prints out of turn, or times out and isn't brought back, the run stops, since later problems may depend on earlier ones. Answers so far have been written. The console and all that it started are killed when the tool ends.
 - A picture that's nested more than 1,000 deep, or about 500 in exponents, is unreadable.

@@ -81,8 +81,18 @@ fn solve_each(take problems: io.Reader, options: Options) -> Bool {
     }
   }
 
-  // An interrupt only comes from solving a problem.
-  claim never uses Algebra.interrupt except [solver.solve]
+  // A Ctrl-C that the console kept can't meet a problem, or the check of the last answer.
+  claim before solver.solve(_, _) { has_used_up_interrupts() }
+  claim before solver.still_recalls(_, _) { has_used_up_interrupts() }
+
+  // It's only used up after a timeout, and by the statement that redraws the last answer, if any.
+  claim before solver.use_up_interrupt(typed) {
+    was_just_interrupted()
+      and if options.dialect().statement_in(options.again) is some(name) { typed == name }
+  }
+
+  // An interrupt only comes from solving a problem, or from using up the one before it.
+  claim never uses Algebra.interrupt except [solver.solve, solver.use_up_interrupt]
 
   // The last answer is asked for by one statement, and compared with ones that were reported.
   claim before solver.still_recalls(again, compared) {
@@ -97,8 +107,12 @@ fn solve_each(take problems: io.Reader, options: Options) -> Bool {
   // interrupt. It's then in doubt until the console redraws one of the pictures in `shown`. There
   // may be several, since a message looks like an answer and leaves the last one alone.
   var shown = List<Picture>(), is_in_doubt = false
+
+  // With no `recall`, `spare` is the statement that's likeliest to leave the last answer as it is.
+  var may_hold_ctrl_c = false, spare: Text = solver.harmless
   while problems.read_line() is some(line) {
     invariant is_in_doubt or is_past_each_doubt()
+    invariant if may_hold_ctrl_c { was_just_interrupted() } else { has_used_up_interrupts() }
     invariant every picture in shown { is_still_good(picture) }
 
     problem = line.trim().utf8_lossy()
@@ -119,6 +133,9 @@ fn solve_each(take problems: io.Reader, options: Options) -> Bool {
       continue
     }
 
+    if may_hold_ctrl_c { solver.use_up_interrupt(recall else spare) }
+    may_hold_ctrl_c = false
+
     if is_in_doubt and recall is some(name) and dialect.mentions(statement, name) {
       is_in_doubt = not solver.still_recalls(name, shown)
       if is_in_doubt {
@@ -134,6 +151,13 @@ fn solve_each(take problems: io.Reader, options: Options) -> Bool {
     answer = solver.solve(statement, recall, edit ruler)
     io.write_stdout(report.describe(answer, always_draw: options.pictures))
     if answer.verdict is not :verified(_) { all_verified = false }
+    match answer.verdict {
+      :complaint => {}
+      :interrupted => may_hold_ctrl_c = true
+      :verified(formula) => spare = formula
+      else => spare = "%"
+    }
+
     match answer.verdict {
       :complaint | :silence => {}
       // Its late answer could look like an earlier one.
@@ -164,6 +188,16 @@ spec fn is_past_each_doubt() -> Bool {
   after solver.solve returned answer {
     if answer.is_lost or answer.verdict is :interrupted { solver.still_recalls returned true }
   }
+}
+
+spec fn has_used_up_interrupts() -> Bool {
+  after solver.solve returned answer {
+    if answer.verdict is :interrupted { solver.use_up_interrupt returned _ }
+  }
+}
+
+spec fn was_just_interrupted() -> Bool {
+  last solver.solve returned answer and answer.verdict is :interrupted
 }
 
 spec fn has_drawn(answer: solver.Answer) -> Bool {

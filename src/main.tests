@@ -143,7 +143,7 @@ test "an answer that comes too late isn't given to the next problem" (pieces: ti
     }
 
     steps.append([:sleep(61s), :stdout(output[late..])])
-    for _ in 0..2 { steps.append([:read_until("\n"), :stdout("30\n4: ")]) }
+    for reply in ["20", "30", "30"] { steps.append([:read_until("\n"), :stdout("{reply}\n4: ")]) }
     Exec.register("algebra", Script { steps: steps + [:read_to_end] })
     quoted = ["", "2", "20", "20", "3", "3:"][late]
     expect run_command("solve --console algebra", input: "a\nb\nc") == CommandResult {
@@ -415,13 +415,16 @@ test "the run goes on after a problem that's interrupted" with scenarios {
       :read_until("\u{3}"),
       :stdout("\nInterrupted\n"),
     ]
-    Exec.register("algebra", Script { steps: opening + replying(["x", "x", nines, "x"]).steps })
+    Exec.register("algebra", Script {
+      steps: opening + replying(["%", "x", "x", nines, "x"]).steps,
+    })
+
     expect run_command("solve --console algebra", input: "hard\nx") == CommandResult {
       exit_code: 1,
       stdout: "> hard\n{timeout_line}\n  | Is a zero?\n> x\nverified: x\n",
     }
 
-    expect Exec.stdin_of(0) == "hard;\n\u{3}x;\nx;\n{nines};\nx;\n"
+    expect Exec.stdin_of(0) == "hard;\n\u{3}%;\nx;\nx;\n{nines};\nx;\n"
   })
 }
 

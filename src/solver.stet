@@ -308,6 +308,32 @@ pub fn still_recalls(again: Str, shown: [Picture]) -> Bool {
   not shown.is_empty() and ask(again) is :drawing(drawn) and shown.has(drawn.picture)
 }
 
+// A console may keep a Ctrl-C, and abandon its next statement for it. Nothing shows whether it has,
+// so it's given a statement that can be spared, and the reply is dropped.
+pub fn use_up_interrupt(spare: Str) {
+  // It ends with a statement that got its prompt, after any interrupt of its own.
+  claim if succeeds {
+    last Algebra.enter returned :drew(_) | :complained(_)
+      and after Algebra.interrupt returned _ { Algebra.enter called }
+  }
+
+  claim before Algebra.enter(typed) {
+    typed == if Algebra.interrupt called { harmless } else { spare }
+  }
+
+  claim Algebra.interrupt.calls.size <= 1
+  claim before Algebra.interrupt(_) { is_first_reply_overdue() }
+
+  // The last answer may be the very thing that took too long to draw.
+  _ = ask(spare) catch :no_prompt {
+    :stopped(_) = Algebra.interrupt(spare) else fail Loss.no_prompt
+    ask(harmless)
+  }
+}
+
+// Any console takes this statement, and it changes nothing but the last answer.
+pub const harmless = "0"
+
 fn changed(take picture: Picture, other: Reply, columns: Columns) -> Answer {
   Answer { picture, verdict: :changed(other.picture()), columns, was_widened: true, is_lost: true }
 }

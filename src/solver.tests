@@ -304,3 +304,16 @@ test "time that runs out in asking again, typing back or measuring brings no int
   expect solve_alone("n", again: each(none, "%")) fails Loss.no_prompt
   expect Algebra.interrupt never called
 }
+
+test "a spare statement that takes too long is interrupted too, and another takes its place" {
+  Algebra.excuse = each(none, :message)
+  use_up_interrupt("spin")
+  expect typed() == ["spin", "0"] and Algebra.interrupt.calls.size == 1
+  expect solve_alone("2 + 3").verdict == :verified("5")
+}
+
+test "the console is lost if no spare statement gets its prompt" {
+  for _ in 0..2 { Algebra.enter.answer_next(:lost(:no_prompt)) }
+  expect use_up_interrupt("%") fails Loss.no_prompt
+  expect Algebra.interrupt.calls.size == 1
+}

@@ -89,6 +89,17 @@ def test_last_answer_is_the_one_that_was_shown():
     ])
 
 
+def test_last_answer_is_kept_with_no_again():
+    lines = ["> 6", "verified: 6", "> spin", TIMEOUT, "> %*7", "verified: 42"]
+    expect_report(SLOW, 1, lines, "--again", "")
+
+
+def test_answer_that_takes_too_long_to_draw():
+    slow = 'if line == "huge" or names.get(line) == "huge": names["%"] = "huge"; time.sleep(60)'
+    console = SLOW.replace("def answer(line):", f"def answer(line):\n    {slow}")
+    expect_report(console, 1, ["> huge", TIMEOUT, "> 2 + 3", "verified: 5"])
+
+
 def test_line_editor_that_echoes():
     console = SLOW.replace("import re,", "import os, readline, re,").replace("count += 1", "os.system('stty sane')")
     expect_report(console, 1, [
