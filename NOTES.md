@@ -1,8 +1,5 @@
 # Notes
 
-## Open questions
-- **Should `%` be usable after a message and then a `timeout`?** The ticket has a message leave a good `%` usable, and has `%` after a `timeout` stay as built. So `6`, `help`, a timeout, `%*7` is still skipped. By then, `help`'s message can't be told from a real answer that a late 6 has replaced, and rule 7 comes first. Typing `%` after every answer would tell them apart, even in runs that never use it.
-
 ## Rules that must always hold
 1. A formula is marked verified only if the console redrew the same picture from it.
 2. Parentheses preserve the drawn grouping. Each item stays in its own list, each subscript on its own name, and each side on its own side of `=`.
