@@ -3,9 +3,10 @@ import exec
 import io
 import system
 import ./algebra { Algebra, Loss }
+import ./console_state { ConsoleState }
 import ./dialect { Dialect }
 import ./picture { Picture }
-import ./report
+import ./report { Skip }
 import ./ruler { Ruler }
 import ./session { NotStarted, Session }
 import ./solver
@@ -49,6 +50,9 @@ fn Options.dialect(self) -> Dialect {
   chosen
 }
 
+// The statement that redraws the last answer, which is also how a problem refers to that answer.
+fn Options.again_statement(self) -> Text? { @dialect().statement_in(@again) }
+
 const exit_flagged: u8 = 1
 const exit_input_or_output: u8 = 2
 const exit_console: u8 = 3
@@ -75,8 +79,8 @@ fn solve_each(take problems: io.Reader, options: Options) -> Bool {
   // What's drawn may only be a message. So once an answer is lost or a problem is interrupted, the
   // last answer isn't used until the console has redrawn it.
   claim before solver.solve(statement, _) {
-    if options.dialect().statement_in(options.again) is some(name)
-        and dialect.mentions(statement, name) {
+    if options.dialect().statement_in(options.again) is some(again)
+        and dialect.mentions(statement, again) {
       is_past_each_doubt()
     }
   }
@@ -88,7 +92,7 @@ fn solve_each(take problems: io.Reader, options: Options) -> Bool {
   // It's only used up after a timeout, and by the statement that redraws the last answer, if any.
   claim before solver.use_up_interrupt(typed) {
     was_just_interrupted()
-      and if options.dialect().statement_in(options.again) is some(name) { typed == name }
+      and if options.dialect().statement_in(options.again) is some(again) { typed == again }
   }
 
   // An interrupt only comes from solving a problem, or from using up the one before it.
@@ -100,75 +104,44 @@ fn solve_each(take problems: io.Reader, options: Options) -> Bool {
       and every picture in compared { is_still_good(picture) }
   }
 
-  recall = options.dialect().statement_in(options.again)
-  var all_verified = true, ruler = Ruler()
-
-  // Checking may replace the last answer, and so may a problem that's finished in spite of an
-  // interrupt. It's then in doubt until the console redraws one of the pictures in `shown`. There
-  // may be several, since a message looks like an answer and leaves the last one alone.
-  var shown = List<Picture>(), is_in_doubt = false
-
-  // With no `recall`, `spare` is the statement that's likeliest to leave the last answer as it is.
-  var may_hold_ctrl_c = false, spare: Text = solver.harmless
+  var all_verified = true, ruler = Ruler(), state = ConsoleState()
+  again = options.again_statement()
   while problems.read_line() is some(line) {
-    invariant is_in_doubt or is_past_each_doubt()
-    invariant if may_hold_ctrl_c { was_just_interrupted() } else { has_used_up_interrupts() }
-    invariant every picture in shown { is_still_good(picture) }
+    invariant state.is_in_doubt or is_past_each_doubt()
+    invariant every picture in state.shown { is_still_good(picture) }
+    invariant if state.may_hold_ctrl_c { was_just_interrupted() } else { has_used_up_interrupts() }
 
     problem = line.trim().utf8_lossy()
     if problem.is_empty() or problem.starts_with("#") { continue }
 
     io.write_stdout(report.heading(problem))
-    statement = options.dialect().statement_in(problem) else {
-      io.write_stdout("skipped: a problem has to be one statement, with no control characters\n")
+    statement = prepare(problem, options.dialect(), again, edit state) catch Skip(skip) {
+      io.write_stdout(report.skipped(skip))
       all_verified = false
       continue
     }
 
-    if options.dialect().names_a_line(statement) {
-      io.write_stdout(
-        "skipped: checking changes the console's line numbers, and this problem uses one\n"
-      )
-      all_verified = false
-      continue
-    }
-
-    if may_hold_ctrl_c { solver.use_up_interrupt(recall else spare) }
-    may_hold_ctrl_c = false
-
-    if is_in_doubt and recall is some(name) and dialect.mentions(statement, name) {
-      is_in_doubt = not solver.still_recalls(name, shown)
-      if is_in_doubt {
-        shown.clear()
-        io.write_stdout(
-          "skipped: the last answer was lost in checking it, and this problem uses it\n"
-        )
-        all_verified = false
-        continue
-      }
-    }
-
-    answer = solver.solve(statement, recall, edit ruler)
+    answer = solver.solve(statement, again, edit ruler)
     io.write_stdout(report.describe(answer, always_draw: options.pictures))
     if answer.verdict is not :verified(_) { all_verified = false }
-    match answer.verdict {
-      :complaint => {}
-      :interrupted => may_hold_ctrl_c = true
-      :verified(formula) => spare = formula
-      else => spare = "%"
-    }
-
-    match answer.verdict {
-      :complaint | :silence => {}
-      // Its late answer could look like an earlier one.
-      :interrupted => (shown, is_in_doubt) = (copy shown.last_items(1), true)
-      _ if answer.is_lost => (shown, is_in_doubt) = ([], true)
-      _ if is_in_doubt => shown.push(answer.picture)
-      else => shown = [answer.picture]
-    }
+    state.record(answer)
   }
 
   all_verified
+}
+
+// Readies the console for a problem, and returns the statement to type. Fails with a Skip if the
+// problem mustn't be typed.
+fn prepare(problem: Str, habits: Dialect, again: Str?, edit state: ConsoleState) -> Text {
+  statement = habits.statement_in(problem) else fail Skip.not_one_statement
+  if habits.names_a_line(statement) { fail Skip.numbered_line }
+
+  state.use_up_ctrl_c(again)
+  if again is some(text) and dialect.mentions(statement, text) {
+    if not state.confirm_last_answer(text) { fail Skip.lost_last_answer }
+  }
+
+  statement
 }
 
 // Whether the picture was reported as an answer that wasn't lost, and none has been lost since.

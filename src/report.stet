@@ -8,6 +8,15 @@ pub fn heading(problem: Str) -> Text {
   "> {printf.replace_control_chars(problem.replace("\t", " "))}\n"
 }
 
+// Why a problem wasn't typed.
+pub table Skip      | reason: Str {
+  not_one_statement | "a problem has to be one statement, with no control characters"
+  numbered_line     | "checking changes the console's line numbers, and this problem uses one"
+  lost_last_answer  | "the last answer was lost in checking it, and this problem uses it"
+}
+
+pub fn skipped(skip: Skip) -> Text { "skipped: {skip.reason}\n" }
+
 pub fn describe(answer: Answer, always_draw: Bool) -> Text {
   // The report begins with "verified: " just if the verdict is that, and then gives the formula.
   claim if answer.verdict is :verified(formula) { result.starts_with("verified: {formula}\n") }

@@ -245,8 +245,8 @@ pub fn solve(statement: Str, again: Str?, edit ruler: Ruler) -> Answer {
     was_widened = true
 
     // A console that reads the width before its prompt draws one more answer at the old width.
-    if again is some(recall) {
-      match ask(recall) {
+    if again is some(text) {
+      match ask(text) {
         :drawing(redrawn) if window.could_be_same_at_either_width(display, narrow, redrawn) => {}
         other => return changed(picture, other, columns)
       }
