@@ -22,3 +22,27 @@ pub table Loss | message: Str {
   out_of_step  | "the console printed out of turn"
   broken       | "the pseudo-terminal failed"
 }
+
+pub type Reply = drawing(Display) | complaint(Picture)
+
+pub fn Reply.picture(self) -> Picture {
+  match self {
+    :drawing(display) => display.picture
+    :complaint(message) => message
+  }
+}
+
+pub fn Reply.display(self) -> Display? {
+  if self is :drawing(display) { display } else { none }
+}
+
+// Types one statement, and fails unless its prompt comes.
+pub fn ask(statement: Str) -> Reply {
+  match Algebra.enter(statement) {
+    :drew(display) => :drawing(display)
+    :complained(picture) => :complaint(picture)
+    :lost(loss) => fail loss
+    :timed_out | :canceled => fail Loss.no_prompt
+    :malformed => fail Loss.broken
+  }
+}

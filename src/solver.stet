@@ -1,11 +1,12 @@
 // Takes one problem through the console: asks it, reads the picture, and types the formula back.
-import ./algebra { Algebra, Loss }
+import ./algebra { Algebra, Loss, ask }
 import ./expr
 import ./formula
 import ./meaning
 import ./picture { Display, Picture }
 import ./reader
 import ./ruler { Ruler, has_lost_its_end }
+import ./widening { Changed, View }
 import ./window { Columns }
 
 pub data Answer {
@@ -29,9 +30,10 @@ pub type Verdict =
   | silence
   | interrupted  // The picture is the last line that the console had printed, if any.
 
-// `again` is the statement that redraws the last answer. Entering the problem a second time would
-// repeat its work, and any assignment in it, so that's only for a console that has none.
+// `again` is the statement that redraws the last answer, if the console has one.
 pub fn solve(statement: Str, again: Str?, edit ruler: Ruler) -> Answer {
+  // --- Verdicts ---
+
   // A verified formula was typed after the problem, and the console drew the same picture from it.
   claim if succeeds and result.verdict is :verified(text) {
     Algebra.enter.calls.get(times_asked(again)) is some(call)
@@ -57,55 +59,9 @@ pub fn solve(statement: Str, again: Str?, edit ruler: Ruler) -> Answer {
       and reader.has_drawn_numbers(tree, result.picture)
   }
 
-  // Nor is one given unless the picture was drawn in the final window, and left its last four
-  // columns empty. A picture of several rows has to leave room for a second one beside it, unless
-  // the window is as wide as it gets and the formula is verified.
-  claim if succeeds and result.verdict is :verified(_) | :unverified(_, _) {
-    latest_answer(again) is some(:drew(drawn))
-      and drawn.picture == result.picture
-      and drawn.reach + 4 <= result.columns
-      and (result.picture.height() <= 1
-        or drawn.reach + result.picture.width() < result.columns
-        or (result.columns == 65_535 and result.verdict is :verified(_)))
-  }
-
-  // It also has to leave four columns empty of those that the console was measured to show, unless
-  // that's up to the window's edge. A picture is only called clipped if the console was seen to cut
-  // a line short of that edge, and within four columns of the picture's end.
-  claim if succeeds and result.verdict is :verified(_) | :unverified(_, _) | :clipped {
-    latest_answer(again) is some(:drew(drawn))
-      and if result.verdict is :clipped {
-        ruler.cut_in == result.columns
-          and ruler.shown < drawn.reach + 4
-          and ruler.shown < result.columns - 1
-      } else {
-        drawn.reach + 4 <= ruler.shown or ruler.shown >= result.columns - 1
-      }
-  }
-
-  // A measurement only comes from what the console did with a long integer.
-  claim if succeeds {
-    ruler == old ruler
-      or any Algebra.enter(typed) returned reply {
-        if reply is :drew(drawn) and has_lost_its_end(typed, drawn.picture) {
-          ruler.shown == drawn.reach and ruler.cut_in == result.columns
-        } else {
-          ruler.shown == typed.size and ruler.cut_in is none
-        }
-      }
-  }
-
-  // If the problem had to be retyped, it gets a formula only if it drew the same picture twice
-  // running.
-  claim if succeeds and result.verdict is :verified(_) | :unverified(_, _) {
-    if result.was_widened and again is none {
-      next_answer() is some(:drew(drawn)) and drawn.picture == result.picture
-    }
-  }
-
   // A picture that was drawn with room to spare gets the verdict that its readings call for: a
   // formula if it has one, unless it's clipped, and a flag if it has two.
-  claim if succeeds and latest_answer(again) is some(:drew(drawn)) {
+  claim if succeeds and reply_to_read(again) is some(:drew(drawn)) {
     if result.verdict is not :changed(_) and has_room_to_spare(drawn, result.columns) {
       result.picture == drawn.picture
         and if drawn.picture.height() == 0 {
@@ -133,7 +89,7 @@ pub fn solve(statement: Str, again: Str?, edit ruler: Ruler) -> Answer {
   claim if succeeds {
     match result.verdict {
       :complaint =>
-        Algebra.enter.calls.size == 1 and latest_answer(again) == :complained(result.picture)
+        Algebra.enter.calls.size == 1 and reply_to_read(again) == :complained(result.picture)
       :too_wide => result.columns == 65_535
       :interrupted => last Algebra.interrupt returned :stopped(line) and line == result.picture
       :unverified(text, other) => Algebra.enter.calls.get(times_asked(again)) is some(call)
@@ -146,13 +102,92 @@ pub fn solve(statement: Str, again: Str?, edit ruler: Ruler) -> Answer {
         and ((last Algebra.enter returned :complained(message) and message == other)
           or (last_drew(other) and not window.has_same_characters(result.picture, other))
           or (again is none
-            and next_answer() is some(:drew(drawn))
+            and confirming_reply() is some(:drew(drawn))
             and drawn.picture == other
-            and latest_answer(again) is some(:drew(earlier))
+            and reply_to_read(again) is some(:drew(earlier))
             and earlier.picture != other))
       else => true
     }
   }
+
+  // --- Width ---
+
+  // No formula is given unless the picture was drawn in the final window, and left its last four
+  // columns empty. A picture of several rows has to leave room for a second one beside it, unless
+  // the window is as wide as it gets and the formula is verified.
+  claim if succeeds and result.verdict is :verified(_) | :unverified(_, _) {
+    reply_to_read(again) is some(:drew(drawn))
+      and drawn.picture == result.picture
+      and drawn.reach + 4 <= result.columns
+      and (result.picture.height() <= 1
+        or drawn.reach + result.picture.width() < result.columns
+        or (result.columns == 65_535 and result.verdict is :verified(_)))
+  }
+
+  // It also has to leave four columns empty of those that the console was measured to show, unless
+  // that's up to the window's edge. A picture is only called clipped if the console was seen to cut
+  // a line short of that edge, and within four columns of the picture's end.
+  claim if succeeds and result.verdict is :verified(_) | :unverified(_, _) | :clipped {
+    reply_to_read(again) is some(:drew(drawn))
+      and if result.verdict is :clipped {
+        ruler.cut_in == result.columns
+          and ruler.shown < drawn.reach + 4
+          and ruler.shown < result.columns - 1
+      } else {
+        drawn.reach + 4 <= ruler.shown or ruler.shown >= result.columns - 1
+      }
+  }
+
+  // A measurement only comes from what the console did with a long integer.
+  claim if succeeds {
+    ruler == old ruler
+      or any Algebra.enter(typed) returned reply {
+        if reply is :drew(drawn) and has_lost_its_end(typed, drawn.picture) {
+          ruler.shown == drawn.reach and ruler.cut_in == result.columns
+        } else {
+          ruler.shown == typed.size and ruler.cut_in is none
+        }
+      }
+  }
+
+  // If the problem had to be retyped, it gets a formula only if it drew the same picture twice
+  // running.
+  claim if succeeds and result.verdict is :verified(_) | :unverified(_, _) {
+    if result.was_widened and again is none {
+      confirming_reply() is some(:drew(drawn)) and drawn.picture == result.picture
+    }
+  }
+
+  // The problem is typed first, and each time that the window is widened, it's asked for twice. If
+  // that's by retyping it, it's retyped once in each window, and once more in the last.
+  claim before Algebra.enter(typed) {
+    if Algebra.enter.calls.size == 0 {
+      typed == statement
+    } else if Algebra.enter.calls.size < times_asked(again) {
+      typed == (again else statement)
+    }
+  }
+
+  // The window only grows once the answer has been asked for in the one before.
+  claim before Algebra.resize(_) { Algebra.enter.calls.size == asked_in_widening(again) + 1 }
+
+  // The width that's reported is the window's own.
+  claim if succeeds {
+    if result.was_widened {
+      last Algebra.resize(to) returned _ and to == result.columns
+    } else {
+      last Algebra.columns returned found and found == result.columns
+    }
+  }
+
+  // Once the formula has been typed back, nothing is typed but an integer and that formula.
+  claim before Algebra.enter(typed) {
+    if Algebra.enter.calls.get(times_asked(again)) is some(typed_back) {
+      typed == typed_back.args.statement or every byte in typed.bytes { byte == '9' }
+    }
+  }
+
+  // --- The last answer ---
 
   // Unless the answer is marked as lost, it's the last thing that the console drew.
   claim if succeeds and not result.is_lost {
@@ -177,11 +212,7 @@ pub fn solve(statement: Str, again: Str?, edit ruler: Ruler) -> Answer {
     }
   }
 
-  // It gives up just when the console is lost, and no interrupt brings it back.
-  claim fails
-    == (Algebra.resize failed _
-      or ((any Algebra.enter returned reply { reply is not :drew(_) | :complained(_) })
-        and not Algebra.interrupt returned :stopped(_)))
+  // --- Interrupts ---
 
   // The console is interrupted once at most, and only if the problem's first typing got no prompt.
   claim Algebra.interrupt.calls.size <= 1
@@ -194,107 +225,78 @@ pub fn solve(statement: Str, again: Str?, edit ruler: Ruler) -> Answer {
   claim not is_first_reply_overdue() or Algebra.interrupt called
   claim before Algebra.enter(_) { Algebra.interrupt never called }
 
-  // The problem is typed first, and each time that the window is widened, it's asked for twice. If
-  // that's by retyping it, it's retyped once in each window, and once more in the last.
-  claim before Algebra.enter(typed) {
-    if Algebra.enter.calls.size == 0 {
-      typed == statement
-    } else if Algebra.enter.calls.size < times_asked(again) {
-      typed == (again else statement)
-    }
+  // It gives up just when the console is lost, and no interrupt brings it back.
+  claim fails
+    == (Algebra.resize failed _
+      or ((any Algebra.enter returned reply { reply is not :drew(_) | :complained(_) })
+        and not Algebra.interrupt returned :stopped(_)))
+
+  columns = Algebra.columns()
+  reply = ask(statement) catch :no_prompt {
+    return Answer { picture: interrupt(statement), verdict: :interrupted, columns }
   }
 
-  // Once the formula has been typed back, nothing is typed but an integer and that formula.
-  claim before Algebra.enter(typed) {
-    if Algebra.enter.calls.get(times_asked(again)) is some(typed_back) {
-      typed == typed_back.args.statement or every byte in typed.bytes { byte == '9' }
-    }
-  }
-
-  claim before Algebra.resize(_) { Algebra.enter.calls.size == asked_in_widening(again) + 1 }
-
-  claim if succeeds {
-    if result.was_widened {
-      last Algebra.resize(to) returned _ and to == result.columns
-    } else {
-      last Algebra.columns returned found and found == result.columns
-    }
-  }
-
-  var columns = Algebra.columns(), was_widened = false
-  first_reply = ask(statement) catch :no_prompt {
-    :stopped(last_line) = Algebra.interrupt(statement) else fail Loss.no_prompt
-    return Answer { picture: last_line, verdict: :interrupted, columns }
-  }
-
-  var display = match first_reply {
+  var view = match reply {
     :complaint(message) => return Answer { picture: message, verdict: :complaint, columns }
-    :drawing(drawn) => drawn
+    :drawing(display) => View { display, columns }
   }
 
-  first = display.picture
-  while columns < window.max_columns and window.may_have_wrapped(display, columns) {
-    invariant Algebra.enter.calls.size == asked_in_widening(again) + 1
-    invariant was_widened == (Algebra.resize.calls.size > 0)
-    invariant latest_answer(again) == :drew(display)
-
-    picture = display.picture
-    narrow = columns
-    columns = window.wider(narrow)
-    Algebra.resize(columns)
-    was_widened = true
-
-    // A console that reads the width before its prompt draws one more answer at the old width.
-    if again is some(text) {
-      match ask(text) {
-        :drawing(redrawn) if window.could_be_same_at_either_width(display, narrow, redrawn) => {}
-        other => return changed(picture, other, columns)
-      }
-    }
-
-    display = match ask(again else statement) {
-      :drawing(redrawn) if window.could_be_same_answer(display, narrow, redrawn.picture) => redrawn
-      other => return changed(picture, other, columns)
-    }
+  widening.widen(edit view, statement, again) catch Changed(change) {
+    return answer_for(view, :changed(change.redrawn))
   }
 
-  // Retyping `n: -n` or `10*%` brings a new answer that can pass for the old one unwrapped. Only
-  // two answers in one window can be compared exactly. That also catches one at the old width.
-  if was_widened and again is none {
-    match ask(statement) {
-      :drawing(redrawn) if redrawn.picture == display.picture => {}
-      other => return changed(first, other, columns)
-    }
-  }
+  check(view, edit ruler)
+}
 
-  var verdict: Verdict = if window.is_at_edge(display, columns) {
-    :too_wide
-  } else {
-    judge(display.picture)
-  }
+// Returns the last line that the console had printed for the statement.
+fn interrupt(statement: Str) -> Picture {
+  :stopped(last_line) = Algebra.interrupt(statement) else fail Loss.no_prompt
+  last_line
+}
 
-  var is_lost = verdict is :unverified(_, _)
+// Gives the verdict on a picture, once the window has grown as far as it needs to or can.
+fn check(view: View, edit ruler: Ruler) -> Answer {
+  (display, columns) = (view.display, view.columns)
+  if window.is_at_edge(display, columns) { return answer_for(view, :too_wide) }
+
+  verdict = judge(display.picture)
 
   // No wider window can show whether such a picture is whole, so only a verified formula is given.
   if window.may_have_wrapped(display, columns) and verdict is not :verified(_) {
-    verdict = :too_wide
+    return answer_for(view, :too_wide, is_replaced: verdict is :unverified(_, _))
   }
 
-  if verdict is :verified(text) | :unverified(text, _) {
+  :verified(text) | :unverified(text, _) = verdict else return answer_for(view, verdict)
+  is_replaced = measure(view, text, edit ruler)
+  is_cut = ruler.is_short_for(display.reach, columns)
+  answer_for(view, if is_cut { :clipped } else { verdict }, is_replaced)
+}
+
+// Measures the console, if the picture calls for that. The integer takes the place of the last
+// answer, so the formula is typed again after it. It can't go first, since a formula may name the
+// last answer. Returns whether that has left another answer in the picture's place.
+fn measure(view: View, text: Str, edit ruler: Ruler) -> Bool {
+  integer = ruler.integer_for(view.display.reach, view.columns) else return false
+  ruler.measure(integer, ask(integer).display(), view.columns)
+  type_back(text, view.display.picture) is not :verified(_)
+}
+
+// `is_replaced` says that the console is known to have drawn something else since the picture.
+fn answer_for(view: View, take verdict: Verdict, is_replaced: Bool = false) -> Answer {
+  is_lost = match verdict {
+    :unverified(_, _) | :changed(_) | :clipped => true
     // The console may have held more digits than it drew, and now has only those that were typed.
-    if text.has('.') { is_lost = true }
-
-    // The integer takes the place of the last answer, so the formula is typed again after it. It
-    // can't go first, since a formula may name the last answer.
-    if ruler.integer_for(display.reach, columns) is some(integer) {
-      ruler.measure(integer, ask(integer).display(), columns)
-      if type_back(text, display.picture) is not :verified(_) { is_lost = true }
-    }
-
-    if ruler.is_short_for(display.reach, columns) { (verdict, is_lost) = (:clipped, true) }
+    :verified(text) => is_replaced or text.has('.')
+    else => is_replaced
   }
 
-  Answer { picture: display.picture, verdict, columns, was_widened, is_lost }
+  Answer {
+    picture: view.display.picture,
+    verdict,
+    columns: view.columns,
+    was_widened: view.was_widened,
+    is_lost,
+  }
 }
 
 // Whether the console's last answer is one of those that were shown.
@@ -326,17 +328,13 @@ pub fn use_up_interrupt(spare: Str) {
 
   // The last answer may be the very thing that took too long to draw.
   _ = ask(spare) catch :no_prompt {
-    :stopped(_) = Algebra.interrupt(spare) else fail Loss.no_prompt
+    _ = interrupt(spare)
     ask(harmless)
   }
 }
 
 // Any console takes this statement, and it changes nothing but the last answer.
 pub const harmless = "0"
-
-fn changed(take picture: Picture, other: Reply, columns: Columns) -> Answer {
-  Answer { picture, verdict: :changed(other.picture()), columns, was_widened: true, is_lost: true }
-}
 
 spec fn has_room_to_spare(drawn: Display, columns: Int) -> Bool {
   drawn.reach + 4 <= columns
@@ -349,12 +347,12 @@ spec fn asked_in_widening(again: Str?) -> Int {
 }
 
 // The console's reply to the last of those, or to the problem if the window wasn't widened.
-spec fn latest_answer(again: Str?) -> Algebra.enter? {
+spec fn reply_to_read(again: Str?) -> Algebra.enter? {
   Algebra.enter.calls.get(asked_in_widening(again))?.result
 }
 
-// If the problem was retyped, its reply to the statement after that one.
-spec fn next_answer() -> Algebra.enter? {
+// If the problem was retyped, the reply after that one, which has to have the same picture.
+spec fn confirming_reply() -> Algebra.enter? {
   Algebra.enter.calls.get(Algebra.resize.calls.size + 1)?.result
 }
 
@@ -388,28 +386,5 @@ fn type_back(text: Str, picture: Picture) -> Verdict {
   match ask(text) {
     :drawing(redrawn) if redrawn.picture == picture => :verified(text)
     other => :unverified(text, other.picture())
-  }
-}
-
-type Reply = drawing(Display) | complaint(Picture)
-
-fn Reply.picture(self) -> Picture {
-  match self {
-    :drawing(display) => display.picture
-    :complaint(message) => message
-  }
-}
-
-fn Reply.display(self) -> Display? {
-  if self is :drawing(display) { display } else { none }
-}
-
-fn ask(statement: Str) -> Reply {
-  match Algebra.enter(statement) {
-    :drew(display) => :drawing(display)
-    :complained(picture) => :complaint(picture)
-    :lost(loss) => fail loss
-    :timed_out | :canceled => fail Loss.no_prompt
-    :malformed => fail Loss.broken
   }
 }
