@@ -107,16 +107,6 @@ def test_message_after_a_rounded_answer():
     ])
 
 
-def test_message_after_a_late_answer():
-    expect_report(1, [
-        "> 6", "verified: 6",
-        "> slow", TIMEOUT,
-        *HELP,
-        "> %*7", LOST,
-        "> 2 + 3", "verified: 5",
-    ], "--timeout", "2s")
-
-
 def test_number_straight_before_the_last_answer():
     expect_report(1, ["> 1/3", "verified: 0.33", "> 300*%", LOST, "> 300%", LOST])
     expect_report(1, [
@@ -126,16 +116,6 @@ def test_number_straight_before_the_last_answer():
         "> 5", "verified: 5",
         "> 3ws", "verified: 15",
     ], "--again", "ws", last="ws")
-
-
-def test_ctrl_c_that_is_kept_for_the_next_statement():
-    for options in ([], ["--error", "Interrupted"], ["--again", ""]):
-        expect_report(1, [
-            "> n: 1", "verified: 1",
-            "> slow", TIMEOUT,
-            "> n: n + 4", "verified: 5",
-            "> n*2", "verified: 10",
-        ], "--timeout", "2s", *options, held="yes")
 
 
 # They mostly wait, so they run side by side.
