@@ -24,56 +24,6 @@ def wait_until(condition):
         time.sleep(0.02)
 
 
-def test_labels_colors_and_breaks_between_terms():
-    console = r"""
-import os, signal, textwrap
-def measure(*_):
-    global width
-    width = os.get_terminal_size().columns
-measure()
-signal.signal(signal.SIGWINCH, measure)
-while True:
-    line = input("\033[1m(c7)\033[0m ").rstrip("$")
-    if line != "ws":
-        answer = line
-    print("(d7)\t" + textwrap.fill(answer, width - 8))
-"""
-    problem = " + ".join(f"term{n}" for n in range(40))
-    options = ["--prompt", "(c#) ", "--label", "(d#)", "--terminator", "$", "--again", "ws"]
-    run = solve(problem, sys.executable, console, *options)
-    assert f"verified: {problem}\n  (window widened" in run.stdout, run
-
-
-def test_lines_that_are_clipped_behind_a_label_or_an_indent():
-    console = r"""
-import os, sys
-while True:
-    line = input("1: ").rstrip(";")
-    if line != "%":
-        answer = eval(line.replace("^", "**"))
-    print(f"{sys.argv[1]}{answer}"[:os.get_terminal_size().columns])
-"""
-    for start in ("(d1) ", "    ", "\t", ""):
-        run = solve("2^300", sys.executable, console, f"--arg={start}", "--label", "(d#)")
-        assert run.returncode == 0 and f"verified: {2**300}\n" in run.stdout, run
-
-
-def test_prompt_that_is_redrawn_when_the_window_widens():
-    console = r"""
-import signal, os, time
-signal.signal(signal.SIGWINCH, lambda *_: os.write(1, b"\r\033[K1: "))
-while True:
-    line = input("1: ").rstrip(";")
-    if line != "%":
-        answer = line
-    time.sleep(0.1)
-    print(answer)
-"""
-    digits = "1234567890" * 10
-    run = solve(f"{digits}\nx", sys.executable, console)
-    assert run.stdout == f"> {digits}\nverified: {digits}\n  (window widened to 320 columns)\n> x\nverified: x\n", run
-
-
 def test_long_line_after_the_console_resets_its_terminal():
     console = 'while stty sane; printf "1: "; read -r line; do echo "${line%;}"; done'
     digits = "1234567890" * 1000

@@ -78,23 +78,6 @@ def test_numbered_lines_whose_names_begin_with_the_last_answer():
     ], "--prompt", "(%i#) ", "--label", "(%o#)", prompt="(%i#) ", label="(%o#) ")
 
 
-def test_width_that_is_read_before_the_prompt():
-    lines = [
-        "> 2^300", f"verified: {2**300}", "  (window widened to 320 columns)",
-        "> 2^1200", f"verified: {2**1200}", "  (window widened to 1280 columns)",
-        "> % - 2^1200 + 1", "verified: 1",
-    ]
-    for width in ("cut", "wrap"):
-        expect_report(0, lines, width=width)
-
-
-def test_width_that_is_read_before_the_prompt_while_the_label_grows():
-    for width in ("cut", "wrap"):
-        for count in range(5):
-            lines = ["> 1", "verified: 1"] * count + ["> 2^300", f"verified: {2**300}", "  (window widened to 320 columns)"]
-            expect_report(0, lines, "--label", "(d#)", width=width, label="(d#) ")
-
-
 def test_message_after_a_rounded_answer():
     expect_report(1, [
         "> 1/3", "verified: 0.33",

@@ -57,6 +57,13 @@ def expect_report(exit_code, report, *options, problems=None, stderr=""):
     )
 
 
+def expect_verified(problem, formula):
+    """Expects this formula from the stand-in, in a window of any width."""
+    ended = solve(problem)
+    verdict = ended.stdout.splitlines()[1]
+    assert (verdict, ended.stderr) == (f"verified: {formula}", ""), f"{problem[:60]} gave {verdict[:60]}{ended.stderr}"
+
+
 def run_tests(names):
     """Runs a script's test_ functions. They mostly wait, so they run side by side."""
     with ThreadPoolExecutor(4) as pool:
