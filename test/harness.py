@@ -7,6 +7,7 @@ from concurrent.futures import ThreadPoolExecutor
 from pathlib import Path
 
 PROGRAM = os.environ["PROGRAM"]
+CONSOLES = Path(__file__).resolve().parent / "consoles"
 
 BLANK = "blank: the console drew nothing"
 CHANGED = "changed: the wider window got a different answer (see --again)"
@@ -34,8 +35,12 @@ def shell(source):
 
 def sums(**habits):
     """Names consoles/sums.py, which lists the habits that it can have."""
-    path = Path(__file__).resolve().parent / "consoles" / "sums.py"
-    return console(sys.executable, path, *(f"{name}={value}" for name, value in habits.items()))
+    return console(sys.executable, CONSOLES / "sums.py", *(f"{name}={value}" for name, value in habits.items()))
+
+
+def canned(pictures):
+    """Names consoles/canned.py, which draws what the stand-in doesn't."""
+    return console(sys.executable, CONSOLES / "canned.py", textwrap.dedent(pictures))
 
 
 def run(*arguments, input=""):
