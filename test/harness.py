@@ -44,7 +44,7 @@ def canned(pictures):
 
 
 def run(*arguments, input=""):
-    return subprocess.run([PROGRAM, *arguments], input=input, capture_output=True, text=True, timeout=120)
+    return subprocess.run([PROGRAM, *arguments], input=input, capture_output=True, text=True, timeout=60)
 
 
 def solve(problems, *options):

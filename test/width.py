@@ -3,7 +3,7 @@
 import math
 import sys
 
-from harness import CLIPPED, LOST, expect_report, expect_verified, python, run_tests, solve, sums
+from harness import CLIPPED, LOST, expect_report, expect_verified, python, run, run_tests, solve, sums
 
 if hasattr(sys, "set_int_max_str_digits"):
     sys.set_int_max_str_digits(0)
@@ -26,6 +26,13 @@ def test_answer_that_is_too_wide_for_any_window():
     _heading, verdict, *picture, _widened = ended.stdout.splitlines()
     assert verdict.startswith("wrapped:") and ended.stderr == "", verdict[:60] + ended.stderr
     assert "".join(row.strip(" |\\") for row in picture) == str(3**200000)
+
+
+def test_stand_in_wraps_at_80_columns_with_no_terminal_to_measure():
+    ended = run("stand-in", input="10^100;\n")
+    assert ended.returncode == 0, ended
+    lines = ended.stdout.splitlines()
+    assert "1" + "0" * 78 + "\\" in lines and "0" * 22 in lines, lines
 
 
 def test_labels_colors_and_breaks_between_terms():
