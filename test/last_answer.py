@@ -1,6 +1,6 @@
 #!/usr/bin/env python3
 """Solves problems that use the last answer or a numbered line. timeout.py has those that follow a timeout."""
-from harness import ERROR, LOST, NUMBERED, UNREADABLE, expect_report, run_tests, solve, sums
+from harness import CHANGED, ERROR, LOST, NUMBERED, UNREADABLE, expect_report, run_tests, solve, sums
 
 STALE = """
         > y: x + 1
@@ -59,6 +59,23 @@ def test_ambiguous_or_wide_answer_keeps_it():
 def test_answer_that_is_too_wide_for_any_window_keeps_it():
     ended = solve("factorial(20000)\n%/factorial(19999)\n")
     assert ended.stdout.endswith("\nverified: 20000\n"), ended.stdout[-200:]
+
+
+def test_changed_answer_loses_it():
+    expect_report(1, f"""
+        > 10^100
+        {CHANGED}
+          | 1{"0" * 78}\\
+          |{" "}
+          | {"0" * 22}
+          asked again, it drew:
+          | ws
+          (window widened to 320 columns)
+        > ws + 1
+        {LOST}
+        > 10^100
+        verified: {10**100}
+    """, "--again", "ws")
 
 
 def test_message_after_a_rounded_answer():

@@ -93,6 +93,38 @@ def test_last_answer_is_kept_with_no_again():
     """, *sums(), "--again", "", *SOON)
 
 
+def test_last_answer_is_kept_with_no_again_in_a_wider_window():
+    expect_report(1, f"""
+        > 2^300
+        verified: {2**300}
+          (window widened to 320 columns)
+        > 6
+        verified: 6
+        > spin
+        {TIMEOUT}
+        > %*7
+        verified: 42
+    """, *sums(), "--again", "", *SOON)
+
+
+def test_last_answer_is_skipped_after_a_message_and_a_timeout():
+    expect_report(1, f"""
+        > 6
+        verified: 6
+        > spin
+        {TIMEOUT}
+        > %*7
+        verified: 42
+        > help
+        {UNREADABLE}
+          | See the manual.
+        > spin
+        {TIMEOUT}
+        > %*7
+        {LOST}
+    """, *sums(), *SOON)
+
+
 def test_message_after_a_late_answer():
     expect_report(1, f"""
         > 6
@@ -115,6 +147,21 @@ def test_answer_that_takes_too_long_to_draw():
         {TIMEOUT}
         > 2 + 3
         verified: 5
+    """, *sums(), *SOON)
+
+
+def test_answer_that_takes_too_long_to_draw_loses_the_last_answer():
+    expect_report(1, f"""
+        > 6
+        verified: 6
+        > huge
+        {TIMEOUT}
+        > %*7
+        {LOST}
+        > 2 + 3
+        verified: 5
+        > %*2
+        verified: 10
     """, *sums(), *SOON)
 
 
