@@ -4,6 +4,7 @@ import system { FakeDisk, FakeStdin, FakeStdout }
 import server/scenarios { CommandResult, run_command }
 import ./fake_console { Excuse, FakeConsole, Overflow }
 import ./formula
+import ./problem_pool { Problem, Problems }
 import ./samples
 import ./stand_in/calculator { Calculator }
 import ./timing
@@ -197,39 +198,22 @@ fn verdicts_for(
   }
 }
 
-table Problem | text: Str     | uses_last: Bool {
-  stale       | "y"           | false
-  doubled     | "%*2"         | true
-  saved       | "z: 1 + %"    | true
-  recalled    | "z"           | false
-  constant    | "%pi"         | false
-  wide        | "10^100"      | false
-  tower       | "a/b/c"       | false
-  mistake     | "1/0"         | false
-  two         | "a; b"        | false
-  decimal     | "z: [0.5, %]" | true
-  item        | "%[1]"        | true
-  endless     | "spin"        | false
-  late        | "late"        | false
-}
-
-type Problems = List<Problem> where it.size <= 10
-
 const lost_line = "skipped: the last answer was lost in checking it, and this problem uses it"
 
 const clipped_line =
   "clipped: the console cuts its lines short, so this may be only part of the answer"
 
 test "a verified formula is what the student would get by hand, whatever came before" (
-  problems: Problems,
+  drawn: Problems,
 ) {
-  var by_hand = Calculator()
-  for statement in ["y: x + 1", "x: 2"] { _ = by_hand.answer(statement) }
-  console = FakeConsole { calculator: by_hand }
+  // With no messages, it's known exactly which problems are skipped.
+  asked = drawn.filter(problem => not problem.is_message())
+  var by_hand = problem_pool.calculator_with_names()
+  verdicts = verdicts_for(FakeConsole { calculator: by_hand }, problem_pool.texts(asked))
 
   var is_lost = false, has_shown_any = false
-  for index, line in verdicts_for(console, problems.map(problem => copy problem.text)) {
-    problem = problems[index]
+  for index, problem in asked {
+    line = verdicts[index]
     expect (line == lost_line) == (is_lost and problem.uses_last)
 
     (verdict, _) = line.cut(':')
@@ -243,52 +227,44 @@ test "a verified formula is what the student would get by hand, whatever came be
   }
 }
 
-table Step | text: Str {
-  exact    | "n: n + 1"
-  rounded  | "0.5"
-  stale    | "y"
-  strange  | "set(n)"
-  tower    | "n/b/c"
-  help     | "help"
-  menu     | "menu"
-  unknown  | "what"
-  mistake  | "1/0"
-  endless  | "spin"
-  late     | "late"
-  use_last | "f(%)"
+// Whether the formula would now be worked out as something else, as 1 + z is after z: 1 + z.
+fn is_stale(text: Str, take calculator: Calculator) -> Bool {
+  (formula.write(calculator.answer(text)) catch _ { return true }) != text
 }
 
-type Steps = List<Step> where it.size <= 10
-
 test "% is the last real answer that was shown, or is skipped, whatever messages come between" (
-  steps: Steps,
+  drawn: Problems,
 ) {
-  var by_hand = Calculator()
-  for statement in ["y: x + 1", "x: 2", "n: 1"] { _ = by_hand.answer(statement) }
-
   // The console is measured first, since that would put an integer in the last answer's place.
-  all_steps = [Step.exact] + steps + [Step.use_last]
-  problems = all_steps.map(step => copy step.text)
-  verdicts = verdicts_for(FakeConsole { calculator: by_hand }, problems)
+  asked = [Problem.counted] + drawn + [Problem.called]
+  var by_hand = problem_pool.calculator_with_names()
+  verdicts = verdicts_for(FakeConsole { calculator: by_hand }, problem_pool.texts(asked))
 
-  // A timeout straight after a message may cost a good last answer, as NOTES.md says.
+  // A timeout straight after a message may cost a good last answer, as README.md says.
   var is_lost = false, follows_a_message = false, may_be_skipped = false
-  for index, step in all_steps {
+  for index, problem in asked {
     line = verdicts[index]
-    if step is :use_last {
+    if problem.uses_last {
       if is_lost { expect line == lost_line }
       if not is_lost and not may_be_skipped { expect line != lost_line }
     }
 
-    if line == lost_line or step is :mistake { continue }
-    match step {
-      :help | :menu | :unknown => follows_a_message = true
+    if line == lost_line { continue }
+    match problem {
+      _ if problem.is_message() => follows_a_message = true
+      :two => {}
       :endless => if follows_a_message { may_be_skipped = true }
       :late => is_lost = true
       else => {
-        answer = formula.write(by_hand.answer(step.text))
+        answer = formula.write(by_hand.answer(problem.text)) catch _ {
+          expect line.starts_with("error")
+          continue
+        }
+
         if line.starts_with("verified") { expect line == "verified: {answer}" }
-        is_lost = step is :rounded | :stale
+        is_typed_back = line.cut(':').0 is not "ambiguous" | "unreadable"
+        is_lost = problem is :rounded | :stale
+          or (is_typed_back and (answer.has('.') or is_stale(answer, by_hand)))
         (follows_a_message, may_be_skipped) = (false, false)
       }
     }
@@ -473,29 +449,28 @@ test "an interrupt keeps the last answer, unless the console finished the proble
   ]
 }
 
-// Returns the verdicts for the steps, and last for n, which counts how often `exact` was worked.
-fn verdicts_for_steps(steps: Steps, excuse: Excuse?, again: Str) -> List<Text> {
-  start: List<Text> = ["y: x + 1", "x: 2", "n: 1"]
-  problems = start + steps.map(step => copy step.text) + ["n"]
-  copy verdicts_for(FakeConsole { excuse }, problems, again)[start.size..]
+// Returns the verdicts for the problems, and last for n, which says how often `counted` was worked.
+fn verdicts_and_count(asked: [Problem], excuse: Excuse?, again: Str) -> List<Text> {
+  texts = problem_pool.assignments + problem_pool.texts(asked) + ["n"]
+  copy verdicts_for(FakeConsole { excuse }, texts, again)[problem_pool.assignments.size..]
 }
 
 test "a Ctrl-C that the console keeps changes no verdict, and each problem is worked once" (
-  steps: Steps,
+  asked: Problems,
   excuse: Excuse,
 ) {
-  verdicts = verdicts_for_steps(steps, excuse, "%")
-  expect verdicts == verdicts_for_steps(steps, none, "%")
-  expect verdicts[steps.size] == "verified: {1 + steps.count(step => step is :exact)}"
+  verdicts = verdicts_and_count(asked, excuse, "%")
+  expect verdicts == verdicts_and_count(asked, none, "%")
+  expect verdicts[asked.size] == "verified: {1 + asked.count(problem => problem is :counted)}"
 }
 
 test "with no --again, a timeout changes no later verdict if the console didn't finish" (
-  steps: Steps,
+  asked: Problems,
   excuse: Excuse?,
 ) {
-  finished = steps.filter(step => step is not :endless | :late)
-  verdicts = verdicts_for_steps(steps.filter(step => step is not :late), excuse, "")
-  expect verdicts.filter(line => line != timeout_line) == verdicts_for_steps(finished, none, "")
+  finished = asked.filter(problem => problem is not :endless | :late)
+  verdicts = verdicts_and_count(asked.filter(problem => problem is not :late), excuse, "")
+  expect verdicts.filter(line => line != timeout_line) == verdicts_and_count(finished, none, "")
 }
 
 test "a late answer doesn't pass for the last one by looking like an earlier one" {
