@@ -4,23 +4,24 @@ import ./window { Columns }
 
 pub port Algebra {
   // Types one statement, and waits for the next prompt.
-  enter(statement: Str) within forever -> drew(Display) | complained(Picture) | lost(Loss)
+  enter(statement: Str) within forever
+    -> drew(Display) | complained(Picture) | broke_down(Breakdown)
 
   // Types Ctrl-C after a statement that got no prompt in time, and waits for one again. Returns the
   // last line that the console had printed for the statement, which may be an empty picture.
   interrupt(statement: Str) within forever -> stopped(Picture) | no_prompt
 
   columns() readonly -> Columns
-  resize(columns: Columns) fails Loss
+  resize(columns: Columns) fails Breakdown
 }
 
 // After any of these, nobody can tell which statement the console's next output would belong to.
 // Only `no_prompt` can be mended, by an interrupt.
-pub table Loss | message: Str {
-  ended        | "the console ended"
-  no_prompt    | "no prompt came in time (see --timeout and --prompt)"
-  out_of_step  | "the console printed out of turn"
-  broken       | "the pseudo-terminal failed"
+pub table Breakdown | message: Str {
+  ended             | "the console ended"
+  no_prompt         | "no prompt came in time (see --timeout and --prompt)"
+  out_of_step       | "the console printed out of turn"
+  broken            | "the pseudo-terminal failed"
 }
 
 pub type Reply = drawing(Display) | complaint(Picture)
@@ -41,8 +42,8 @@ pub fn ask(statement: Str) -> Reply {
   match Algebra.enter(statement) {
     :drew(display) => :drawing(display)
     :complained(picture) => :complaint(picture)
-    :lost(loss) => fail loss
-    :timed_out | :canceled => fail Loss.no_prompt
-    :malformed => fail Loss.broken
+    :broke_down(breakdown) => fail breakdown
+    :timed_out | :canceled => fail Breakdown.no_prompt
+    :malformed => fail Breakdown.broken
   }
 }

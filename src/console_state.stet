@@ -22,11 +22,11 @@ const usual_again = "%"
 pub fn ConsoleState.new() -> ConsoleState { ConsoleState {} }
 
 pub fn ConsoleState.record(edit self, answer: Answer) {
-  spec is_drawn = answer.verdict is not :complaint | :silence | :interrupted
+  spec is_drawn = answer.verdict is not :error | :blank | :timeout
 
   claim @is_in_doubt
-    == (old @is_in_doubt or answer.verdict is :interrupted or (is_drawn and answer.is_lost))
-  claim @may_hold_ctrl_c == (old @may_hold_ctrl_c or answer.verdict is :interrupted)
+    == (old @is_in_doubt or answer.verdict is :timeout or (is_drawn and answer.is_lost))
+  claim @may_hold_ctrl_c == (old @may_hold_ctrl_c or answer.verdict is :timeout)
 
   // A lost answer takes all the earlier pictures with it.
   claim every picture in @shown {
@@ -35,9 +35,9 @@ pub fn ConsoleState.record(edit self, answer: Answer) {
   }
 
   match answer.verdict {
-    :complaint => {}
-    :silence => @guessed_again = usual_again
-    :interrupted => {
+    :error => {}
+    :blank => @guessed_again = usual_again
+    :timeout => {
       (@may_hold_ctrl_c, @is_in_doubt) = (true, true)
 
       // Its late answer could look like an earlier one, so only the latest picture still counts.

@@ -62,10 +62,10 @@ fn FakeConsole.abandon_for_ctrl_c(edit self) -> Algebra.enter? {
 // It never finishes `spin`, and finishes `late` too late. Returns none for a formula.
 fn FakeConsole.obey_command(edit self, statement: Str) -> Algebra.enter? {
   match statement {
-    "spin" => :lost(:no_prompt)
+    "spin" => :broke_down(:no_prompt)
     "late" => {
       _ = @answer("unseen")
-      :lost(:no_prompt)
+      :broke_down(:no_prompt)
     }
     else => :drew(Display.of(try message_for(statement)))
   }

@@ -69,8 +69,8 @@ fn bracketed(items: [Expr]) -> List<Token> {
   claim symbols(result) == spelling.bare(shape_of_row(items))
   claim numbers_in(result) == expr.numbers_in_all(items)
 
-  if items.is_empty() { return [:mark(:open_row), :mark(:close_row)] }
-  [Token.mark(:open_row)] + series(items, :comma, :equation) + [:mark(:close_row)]
+  if items.is_empty() { return [:mark(:open_bracket), :mark(:close_bracket)] }
+  [Token.mark(:open_bracket)] + series(items, :comma, :equation) + [:mark(:close_bracket)]
 }
 
 fn operand(tree: Expr, at_least: Binding) -> List<Token> {

@@ -117,15 +117,15 @@ fn Parser.atom(edit self) -> Expr {
   inside: Expr = match token {
     :number(numeral) => return :number(numeral)
     :name(name) => {
-      if @eat(:open_row) { return :subscripted(name, @items()) }
+      if @eat(:open_bracket) { return :subscripted(name, @items()) }
       if not @eat(:open) { return :name(name) }
-      if name == "matrix" and @rest is [:mark(:open_row), ..] {
+      if name == "matrix" and @rest is [:mark(:open_bracket), ..] {
         :matrix(@rows())
       } else {
         :call(name, @series())
       }
     }
-    :mark(:open_row) => return :list(if @eat(:close_row) { [] } else { @items() })
+    :mark(:open_bracket) => return :list(if @eat(:close_bracket) { [] } else { @items() })
     :mark(:open) => @formula()
     :mark(_) => fail BadSyntax {}
   }
@@ -148,7 +148,7 @@ fn Parser.items(edit self) -> Exprs {
   claim if succeeds { passed(expr.numbers_in_all(result), old self, self) }
 
   items = @series()
-  @need(:close_row)
+  @need(:close_bracket)
   items
 }
 
@@ -157,7 +157,7 @@ fn Parser.rows(edit self) -> Rows {
 
   var rows = List<Exprs>()
   loop {
-    @need(:open_row)
+    @need(:open_bracket)
     rows.push(@items())
     if not @eat(:comma) { return Rows.of(rows) else fail BadSyntax {} }
   }

@@ -25,7 +25,7 @@ test "a line that isn't one formula is refused" {
   expect parse_text(text) fails BadSyntax {}
 }
 
-test "a new form that's incomplete or doubled is refused" {
+test "an incomplete or doubled equation, list, subscript, factorial or decimal is refused" {
   expect parse_text(
     each(
       "a = b = c",

@@ -184,7 +184,7 @@ fn Walk.matrix_or_list(edit self) {
   // The parser would refuse this too, but only after each bracket had been searched for its mate.
   if @open_lists == grammar.max_nesting { fail BadSyntax {} }
   @open_lists += 1
-  @symbol(:open_row)
+  @symbol(:open_bracket)
 }
 
 fn Walk.end_of_list(edit self) {
@@ -192,7 +192,7 @@ fn Walk.end_of_list(edit self) {
 
   if @open_lists == 0 { fail BadSyntax {} }
   @open_lists -= 1
-  @symbol(:close_row)
+  @symbol(:close_bracket)
 }
 
 fn Walk.matrix(edit self, matrix: Region) {
@@ -205,7 +205,7 @@ fn Walk.matrix(edit self, matrix: Region) {
     invariant every done in rows[..row] { has_parts(@pieces, done) }
 
     if row > 0 { @add(:comma) }
-    @add(:open_row)
+    @add(:open_bracket)
     for column, cell in cells {
       invariant has_parts(@pieces, cells[..column])
 
@@ -213,7 +213,7 @@ fn Walk.matrix(edit self, matrix: Region) {
       @pieces.push(:part(cell, :operand))
     }
 
-    @add(:close_row)
+    @add(:close_bracket)
   }
 
   @add(:close)

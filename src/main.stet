@@ -2,7 +2,7 @@ import cli
 import exec
 import io
 import system
-import ./algebra { Algebra, Loss }
+import ./algebra { Algebra, Breakdown }
 import ./console_state { ConsoleState }
 import ./dialect { Dialect }
 import ./picture { Picture }
@@ -91,7 +91,7 @@ fn solve_each(take problems: io.Reader, options: Options) -> Bool {
 
   // It's only used up after a timeout, and by the statement that redraws the last answer, if any.
   claim before solver.use_up_interrupt(typed) {
-    was_just_interrupted()
+    has_just_timed_out()
       and if options.dialect().statement_in(options.again) is some(again) { typed == again }
   }
 
@@ -109,7 +109,7 @@ fn solve_each(take problems: io.Reader, options: Options) -> Bool {
   while problems.read_line() is some(line) {
     invariant state.is_in_doubt or is_past_each_doubt()
     invariant every picture in state.shown { is_still_good(picture) }
-    invariant if state.may_hold_ctrl_c { was_just_interrupted() } else { has_used_up_interrupts() }
+    invariant if state.may_hold_ctrl_c { has_just_timed_out() } else { has_used_up_interrupts() }
 
     problem = line.trim().utf8_lossy()
     if problem.is_empty() or problem.starts_with("#") { continue }
@@ -159,22 +159,22 @@ spec fn was_shown(picture: Picture) -> Bool {
 
 spec fn is_past_each_doubt() -> Bool {
   after solver.solve returned answer {
-    if answer.is_lost or answer.verdict is :interrupted { solver.still_recalls returned true }
+    if answer.is_lost or answer.verdict is :timeout { solver.still_recalls returned true }
   }
 }
 
 spec fn has_used_up_interrupts() -> Bool {
   after solver.solve returned answer {
-    if answer.verdict is :interrupted { solver.use_up_interrupt returned _ }
+    if answer.verdict is :timeout { solver.use_up_interrupt returned _ }
   }
 }
 
-spec fn was_just_interrupted() -> Bool {
-  last solver.solve returned answer and answer.verdict is :interrupted
+spec fn has_just_timed_out() -> Bool {
+  last solver.solve returned answer and answer.verdict is :timeout
 }
 
 spec fn has_drawn(answer: solver.Answer) -> Bool {
-  answer.verdict is not :complaint | :silence | :interrupted
+  answer.verdict is not :error | :blank | :timeout
 }
 
 fn solve_file(file: Path?, options: Options) -> u8 {
@@ -183,9 +183,9 @@ fn solve_file(file: Path?, options: Options) -> u8 {
   all_verified = {
     running.wait_until_ready()
     with Algebra = edit running { solve_each(problems, options) }
-  } catch Loss(loss) {
+  } catch Breakdown(breakdown) {
     ending = running.last_line().map(line => "; its last line was: {line.last_bytes(200)}") else ""
-    return complain(exit_console, loss.message + ending)
+    return complain(exit_console, breakdown.message + ending)
   }
 
   running.finish()

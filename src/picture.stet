@@ -78,7 +78,7 @@ pub fn Picture.clipped(self, width: Int) -> Picture {
 }
 
 // A picture where it stood on the screen. `reach` counts the columns from the window's left edge to
-// its last ink, so it includes the label and the margin that the picture has lost.
+// its last ink, so it includes the label and the margin that the picture leaves out.
 pub data Display { picture: Picture, reach: Int }
 
 pub fn Display.of(text: Str) -> Display {

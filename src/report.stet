@@ -29,9 +29,7 @@ pub fn describe(answer: Answer, always_draw: Bool) -> Text {
 
   var text = "{headline(answer.verdict)}\n"
   if always_draw or answer.verdict is not :verified(_) { text += quoted(answer.picture) }
-  if answer.verdict is :unverified(_, redrawn) {
-    text += "  typed back, it drew:\n{quoted(redrawn)}"
-  }
+  if answer.verdict is :mismatch(_, redrawn) { text += "  typed back, it drew:\n{quoted(redrawn)}" }
 
   if answer.verdict is :changed(redrawn) { text += "  asked again, it drew:\n{quoted(redrawn)}" }
   if answer.was_widened { text += "  (window widened to {answer.columns} columns)\n" }
@@ -42,15 +40,15 @@ pub fn describe(answer: Answer, always_draw: Bool) -> Text {
 fn headline(verdict: Verdict) -> Text {
   match verdict {
     :verified(formula) => "verified: {formula}"
-    :unverified(formula, _) => "mismatch: {formula}"
+    :mismatch(formula, _) => "mismatch: {formula}"
     :ambiguous(one, other) => "ambiguous: its readings include {one} and {other}"
     :unreadable => "unreadable: no formula fits this picture"
-    :too_wide => "wrapped: even the widest window may not hold this picture"
+    :wrapped => "wrapped: even the widest window may not hold this picture"
     :clipped => "clipped: the console cuts its lines short, so this may be only part of the answer"
     :changed(_) => "changed: the wider window got a different answer (see --again)"
-    :complaint => "error: the console complained"
-    :silence => "blank: the console drew nothing"
-    :interrupted => "timeout: the console took too long, and was interrupted"
+    :error => "error: the console complained"
+    :blank => "blank: the console drew nothing"
+    :timeout => "timeout: the console took too long, and was interrupted"
   }
 }
 

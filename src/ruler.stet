@@ -29,7 +29,7 @@ pub fn Ruler.integer_for(self, reach: Int, columns: Columns) -> Text? {
 
 // `drawn` is none if the console complained.
 pub fn Ruler.measure(edit self, integer: Str, drawn: Display?, columns: Columns) {
-  self = if drawn is some(display) and has_lost_its_end(integer, display.picture) {
+  self = if drawn is some(display) and is_cut_short(integer, display.picture) {
     Ruler { shown: display.reach, cut_in: columns }
   } else {
     Ruler { shown: integer.size }
@@ -38,7 +38,7 @@ pub fn Ruler.measure(edit self, integer: Str, drawn: Display?, columns: Columns)
 
 // A console that wraps the integer keeps all of its nines. One that rounds it or leaves out its
 // middle has more digits after the first run of them, or doesn't begin with one.
-pub fn has_lost_its_end(integer: Str, drawn: Picture) -> Bool {
+pub fn is_cut_short(integer: Str, drawn: Picture) -> Bool {
   row = (drawn.rows.first() else return false).trim_start()
   row.starts_with("9")
     and row.trim_start_chars("9").bytes.find_in(expr.digit_chars) is none

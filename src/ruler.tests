@@ -1,4 +1,4 @@
-test has_lost_its_end {
+test is_cut_short {
   "999999", Picture.of("9999")         => true
   "999999", Picture.of("999>")         => true
   "999999", Picture.of(" 999\n9")      => true

@@ -2,7 +2,7 @@
 import exec
 import net
 import tasks
-import ./algebra { Algebra, Loss }
+import ./algebra { Algebra, Breakdown }
 import ./dialect { Dialect }
 import ./picture { Picture }
 import ./screen { Screen }
@@ -60,7 +60,7 @@ pub fn Session.wait_until_ready(edit self) {
   @screen.clear()
 }
 
-// Returns the last thing on the screen, which often explains why a console was lost.
+// Returns the last thing on the screen, which often explains why a console broke down.
 pub fn Session.last_line(self) -> Text? {
   text = @screen.text()
   copy (try text.lines().last_where(line => not line.is_blank()))
@@ -74,8 +74,8 @@ pub fn Session.finish(take self) {
 
 pub Session is Algebra {
   fn enter(edit self, statement: Str) -> Algebra.enter {
-    output = tasks.limit_waits(@timeout, () => @exchange(statement)) catch loss {
-      return :lost(loss)
+    output = tasks.limit_waits(@timeout, () => @exchange(statement)) catch breakdown {
+      return :broke_down(breakdown)
     }
 
     display = @dialect.display_in(output, statement)
@@ -86,7 +86,7 @@ pub Session is Algebra {
     // The prompt did come, from a console that then left the rest of a long line unread.
     if @dialect.is_prompt(@screen.before_cursor()) { return :no_prompt }
 
-    // What the console says about being interrupted is never shown, even if it's lost.
+    // What the console says about being interrupted is never shown, even if it breaks down.
     overdue = replace(edit @screen, @screen.afresh())
     @press_ctrl_c(unfinished: overdue.before_cursor()) catch _ {
       @screen = overdue
@@ -101,7 +101,7 @@ pub Session is Algebra {
   // The kernel tells the console, by SIGWINCH.
   fn resize(edit self, columns: Columns) {
     @check_still_at_prompt()
-    :done = Exec.resize(@terminal, rows, columns) else fail Loss.broken
+    :done = Exec.resize(@terminal, rows, columns) else fail Breakdown.broken
     @width = columns
     @is_just_resized = true
   }
@@ -118,7 +118,7 @@ fn Session.exchange(edit self, statement: Str) -> Text {
   _ = tasks.all(() => @read_answer(statement), () => type_keys(terminal, line))
 
   output = @output()
-  if @dialect.has_prompt(output) { fail Loss.out_of_step }
+  if @dialect.has_prompt(output) { fail Breakdown.out_of_step }
   @screen.clear()
   @is_just_resized = false
   output
@@ -195,7 +195,7 @@ fn type_keys(terminal: net.ConnId, keys: [u8]) {
         rest = rest[1..]
       }
       :sent(count) => rest = rest[count..]
-      :closed => fail Loss.ended
+      :closed => fail Breakdown.ended
       :secured => panic("a terminal has no TLS")
     }
   }
@@ -204,9 +204,9 @@ fn type_keys(terminal: net.ConnId, keys: [u8]) {
 fn type_key(terminal: net.ConnId, key: u8) {
   match Net.write(terminal, [key]) {
     :sent => {}
-    :closed => fail Loss.ended
-    :timed_out | :canceled => fail Loss.no_prompt
-    :malformed => fail Loss.broken
+    :closed => fail Breakdown.ended
+    :timed_out | :canceled => fail Breakdown.no_prompt
+    :malformed => fail Breakdown.broken
   }
 }
 
@@ -218,9 +218,9 @@ fn Session.read_more(edit self) {
   var chunk = List<u8>()
   match Net.read(@terminal, edit chunk, read_bytes) {
     :ok(_) => @screen.write(chunk)
-    :closed => fail Loss.ended
-    :timed_out | :canceled => fail Loss.no_prompt
-    :malformed => fail Loss.broken
+    :closed => fail Breakdown.ended
+    :timed_out | :canceled => fail Breakdown.no_prompt
+    :malformed => fail Breakdown.broken
   }
 }
 
@@ -229,17 +229,17 @@ fn Session.check_still_at_prompt(edit self) {
   var chunk = List<u8>()
   match Net.read_some(@terminal, edit chunk, read_bytes) {
     :ok(_) => @screen.write(chunk)
-    :closed => fail Loss.ended
-    :broken => fail Loss.broken
+    :closed => fail Breakdown.ended
+    :broken => fail Breakdown.broken
   }
 
-  if not @screen.is_clear() { fail Loss.out_of_step }
+  if not @screen.is_clear() { fail Breakdown.out_of_step }
 }
 
 // The console may have reset its terminal, as `stty sane` does.
 fn Session.restore_modes(self) {
-  :ok(modes) = Exec.modes(@terminal) else fail Loss.broken
-  :done = Exec.set_modes(@terminal, for_typing(modes)) else fail Loss.broken
+  :ok(modes) = Exec.modes(@terminal) else fail Breakdown.broken
+  :done = Exec.set_modes(@terminal, for_typing(modes)) else fail Breakdown.broken
 }
 
 // In canonical mode, Linux silently drops all of a line after its first 4,095 bytes.

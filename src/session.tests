@@ -35,18 +35,18 @@ test "an error is told from a picture" {
 }
 
 test "half an answer from a console that ends isn't an answer" {
-  with Algebra = console([:stdout("123")]) { expect Algebra.enter("x") == :lost(:ended) }
+  with Algebra = console([:stdout("123")]) { expect Algebra.enter("x") == :broke_down(:ended) }
 }
 
 test "a console that hangs is given up" {
   with Algebra = console([:stdout("123\r\n"), :sleep(1h)]) {
-    expect Algebra.enter("x") == :lost(:no_prompt)
+    expect Algebra.enter("x") == :broke_down(:no_prompt)
   }
 }
 
 test "two answers to one statement are noticed" {
   with Algebra = console([:stdout("a\r\n2: b\r\n3: "), :read_to_end]) {
-    expect Algebra.enter("a$ b") == :lost(:out_of_step)
+    expect Algebra.enter("a$ b") == :broke_down(:out_of_step)
   }
 }
 
@@ -54,7 +54,7 @@ test "a second answer isn't taken for the next statement's" {
   with Algebra = console([:stdout("a\r\n2: "), :sleep(1s), :stdout("b\r\n3: "), :read_to_end]) {
     _ = Algebra.enter("a$ b")
     _ = tasks.sleep(2s)
-    expect Algebra.enter("c") == :lost(:out_of_step)
+    expect Algebra.enter("c") == :broke_down(:out_of_step)
   }
 }
 
@@ -62,7 +62,7 @@ test "a second answer isn't taken for the one in a wider window" {
   with Algebra = console([:stdout("a\r\n2: "), :sleep(1s), :stdout("b\r\n3: "), :read_to_end]) {
     _ = Algebra.enter("a$ b")
     _ = tasks.sleep(2s)
-    expect Algebra.resize(320) fails Loss.out_of_step
+    expect Algebra.resize(320) fails Breakdown.out_of_step
   }
 }
 
@@ -124,13 +124,13 @@ test "a second answer stops the run if it comes before the next statement" (
   steps = timing.in_pieces(first.output(1), first.pieces) + timing.in_pieces(extra, second.pieces)
   with Algebra = console(steps + [:read_to_end]) {
     reply = Algebra.enter("p1")
-    if reply is :lost(loss) {
+    if reply is :broke_down(breakdown) {
       // Two prompts on one line aren't a prompt.
-      expect loss == if second.kind is :nothing { :no_prompt } else { :out_of_step }
+      expect breakdown == if second.kind is :nothing { :no_prompt } else { :out_of_step }
     } else {
       expect reply == first.reply(1)
       _ = tasks.sleep(10s)
-      expect Algebra.enter("p2") == :lost(:out_of_step)
+      expect Algebra.enter("p2") == :broke_down(:out_of_step)
     }
   }
 
@@ -243,7 +243,7 @@ test "only the first answer after a resize can't be blank" {
 fn overdue_console(printed: Str, steps: [ScriptStep]) -> Session {
   opening: List<ScriptStep> = [:stdout(printed), :read_until(ctrl_c)]
   var started = console(opening + steps)
-  expect started.enter("slow") == :lost(:no_prompt)
+  expect started.enter("slow") == :broke_down(:no_prompt)
   started
 }
 
@@ -329,6 +329,6 @@ test "the wait for quiet ends, even if prompts keep coming" {
     start = Clock.monotonic()
     expect Algebra.interrupt("slow") is :stopped(_) and Clock.monotonic() - start <= 11s
     _ = tasks.sleep(1s)
-    expect Algebra.enter("b") == :lost(:out_of_step)
+    expect Algebra.enter("b") == :broke_down(:out_of_step)
   }
 }

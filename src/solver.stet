@@ -1,11 +1,11 @@
 // Takes one problem through the console: asks it, reads the picture, and types the formula back.
-import ./algebra { Algebra, Loss, ask }
+import ./algebra { Algebra, Breakdown, ask }
 import ./expr
 import ./formula
 import ./meaning
 import ./picture { Display, Picture }
 import ./reader
-import ./ruler { Ruler, has_lost_its_end }
+import ./ruler { Ruler, is_cut_short }
 import ./widening { Changed, View }
 import ./window { Columns }
 
@@ -20,15 +20,15 @@ pub data Answer {
 
 pub type Verdict =
   | verified(formula: Text)
-  | unverified(formula: Text, redrawn: Picture)
+  | mismatch(formula: Text, redrawn: Picture)
   | ambiguous(one: Text, other: Text)
   | unreadable
-  | too_wide
+  | wrapped
   | clipped
   | changed(redrawn: Picture)
-  | complaint
-  | silence
-  | interrupted  // The picture is the last line that the console had printed, if any.
+  | error
+  | blank
+  | timeout  // The picture is the last line that the console had printed, if any.
 
 // `again` is the statement that redraws the last answer, if the console has one.
 pub fn solve(statement: Str, again: Str?, edit ruler: Ruler) -> Answer {
@@ -43,7 +43,7 @@ pub fn solve(statement: Str, again: Str?, edit ruler: Ruler) -> Answer {
   }
 
   // Unless it was interrupted, the picture is what the console gave for the problem or its repeat.
-  claim if succeeds and result.verdict is not :interrupted {
+  claim if succeeds and result.verdict is not :timeout {
     any Algebra.enter(typed) returned reply {
       (typed == statement or again == typed)
         and (reply == :complained(result.picture)
@@ -53,7 +53,7 @@ pub fn solve(statement: Str, again: Str?, edit ruler: Ruler) -> Answer {
 
   // A formula is only given for a picture in which the reader found just that one. It means
   // that reading, with the same grouping, and has just the numbers that are drawn.
-  claim if succeeds and result.verdict is :verified(text) | :unverified(text, _) {
+  claim if succeeds and result.verdict is :verified(text) | :mismatch(text, _) {
     reader.read_picture(result.picture) is :clear(tree)
       and meaning.of_text(text) == meaning.shape_of(tree)
       and reader.has_drawn_numbers(tree, result.picture)
@@ -65,10 +65,10 @@ pub fn solve(statement: Str, again: Str?, edit ruler: Ruler) -> Answer {
     if result.verdict is not :changed(_) and has_room_to_spare(drawn, result.columns) {
       result.picture == drawn.picture
         and if drawn.picture.height() == 0 {
-          result.verdict == :silence
+          result.verdict == :blank
         } else {
           match reader.read_picture(drawn.picture) {
-            :clear(_) => result.verdict is :verified(_) | :unverified(_, _) | :clipped
+            :clear(_) => result.verdict is :verified(_) | :mismatch(_, _) | :clipped
             :ambiguous(one, other) => result.verdict is :ambiguous(first, second)
               and meaning.of_text(first) == meaning.shape_of(one)
               and meaning.of_text(second) == meaning.shape_of(other)
@@ -81,18 +81,18 @@ pub fn solve(statement: Str, again: Str?, edit ruler: Ruler) -> Answer {
   // A picture with two readings never gets a formula, whatever its width, and nothing is typed
   // back.
   claim if succeeds and reader.read_picture(result.picture) is :ambiguous(_, _) {
-    result.verdict is not :verified(_) | :unverified(_, _)
+    result.verdict is not :verified(_) | :mismatch(_, _)
       and Algebra.enter.calls.size <= times_asked(again)
   }
 
   // Each other flag has its cause in what the console did.
   claim if succeeds {
     match result.verdict {
-      :complaint =>
+      :error =>
         Algebra.enter.calls.size == 1 and reply_to_read(again) == :complained(result.picture)
-      :too_wide => result.columns == 65_535
-      :interrupted => last Algebra.interrupt returned :stopped(line) and line == result.picture
-      :unverified(text, other) => Algebra.enter.calls.get(times_asked(again)) is some(call)
+      :wrapped => result.columns == 65_535
+      :timeout => last Algebra.interrupt returned :stopped(line) and line == result.picture
+      :mismatch(text, other) => Algebra.enter.calls.get(times_asked(again)) is some(call)
         and call.args.statement == text
         and call.result is some(reply)
         and (reply == :complained(other)
@@ -115,7 +115,7 @@ pub fn solve(statement: Str, again: Str?, edit ruler: Ruler) -> Answer {
   // No formula is given unless the picture was drawn in the final window, and left its last four
   // columns empty. A picture of several rows has to leave room for a second one beside it, unless
   // the window is as wide as it gets and the formula is verified.
-  claim if succeeds and result.verdict is :verified(_) | :unverified(_, _) {
+  claim if succeeds and result.verdict is :verified(_) | :mismatch(_, _) {
     reply_to_read(again) is some(:drew(drawn))
       and drawn.picture == result.picture
       and drawn.reach + 4 <= result.columns
@@ -127,7 +127,7 @@ pub fn solve(statement: Str, again: Str?, edit ruler: Ruler) -> Answer {
   // It also has to leave four columns empty of those that the console was measured to show, unless
   // that's up to the window's edge. A picture is only called clipped if the console was seen to cut
   // a line short of that edge, and within four columns of the picture's end.
-  claim if succeeds and result.verdict is :verified(_) | :unverified(_, _) | :clipped {
+  claim if succeeds and result.verdict is :verified(_) | :mismatch(_, _) | :clipped {
     reply_to_read(again) is some(:drew(drawn))
       and if result.verdict is :clipped {
         ruler.cut_in == result.columns
@@ -142,7 +142,7 @@ pub fn solve(statement: Str, again: Str?, edit ruler: Ruler) -> Answer {
   claim if succeeds {
     ruler == old ruler
       or any Algebra.enter(typed) returned reply {
-        if reply is :drew(drawn) and has_lost_its_end(typed, drawn.picture) {
+        if reply is :drew(drawn) and is_cut_short(typed, drawn.picture) {
           ruler.shown == drawn.reach and ruler.cut_in == result.columns
         } else {
           ruler.shown == typed.size and ruler.cut_in is none
@@ -152,7 +152,7 @@ pub fn solve(statement: Str, again: Str?, edit ruler: Ruler) -> Answer {
 
   // If the problem had to be retyped, it gets a formula only if it drew the same picture twice
   // running.
-  claim if succeeds and result.verdict is :verified(_) | :unverified(_, _) {
+  claim if succeeds and result.verdict is :verified(_) | :mismatch(_, _) {
     if result.was_widened and again is none {
       confirming_reply() is some(:drew(drawn)) and drawn.picture == result.picture
     }
@@ -191,17 +191,17 @@ pub fn solve(statement: Str, again: Str?, edit ruler: Ruler) -> Answer {
 
   // Unless the answer is marked as lost, it's the last thing that the console drew.
   claim if succeeds and not result.is_lost {
-    result.verdict is :complaint | :interrupted or last_drew(result.picture)
+    result.verdict is :error | :timeout or last_drew(result.picture)
   }
 
   // It's lost after a mismatch, a change or a cut, and otherwise only if it was typed back in vain
   // or with a decimal.
   claim if succeeds {
     match result.verdict {
-      :unverified(_, _) | :changed(_) | :clipped => result.is_lost
-      :ambiguous(_, _) | :unreadable | :complaint | :silence | :interrupted => not result.is_lost
+      :mismatch(_, _) | :changed(_) | :clipped => result.is_lost
+      :ambiguous(_, _) | :unreadable | :error | :blank | :timeout => not result.is_lost
       :verified(text) => result.is_lost == (text.has('.') or not last_drew(result.picture))
-      :too_wide => result.is_lost == not last_drew(result.picture)
+      :wrapped => result.is_lost == not last_drew(result.picture)
     }
   }
 
@@ -221,11 +221,11 @@ pub fn solve(statement: Str, again: Str?, edit ruler: Ruler) -> Answer {
   }
 
   // It always is then. That's the verdict if the prompt comes back, and nothing more is typed.
-  claim if succeeds { (result.verdict is :interrupted) == is_first_reply_overdue() }
+  claim if succeeds { (result.verdict is :timeout) == is_first_reply_overdue() }
   claim not is_first_reply_overdue() or Algebra.interrupt called
   claim before Algebra.enter(_) { Algebra.interrupt never called }
 
-  // It gives up just when the console is lost, and no interrupt brings it back.
+  // It gives up just when the console breaks down, and no interrupt brings it back.
   claim fails
     == (Algebra.resize failed _
       or ((any Algebra.enter returned reply { reply is not :drew(_) | :complained(_) })
@@ -233,11 +233,11 @@ pub fn solve(statement: Str, again: Str?, edit ruler: Ruler) -> Answer {
 
   columns = Algebra.columns()
   reply = ask(statement) catch :no_prompt {
-    return Answer { picture: interrupt(statement), verdict: :interrupted, columns }
+    return Answer { picture: interrupt(statement), verdict: :timeout, columns }
   }
 
   var view = match reply {
-    :complaint(message) => return Answer { picture: message, verdict: :complaint, columns }
+    :complaint(message) => return Answer { picture: message, verdict: :error, columns }
     :drawing(display) => View { display, columns }
   }
 
@@ -250,23 +250,23 @@ pub fn solve(statement: Str, again: Str?, edit ruler: Ruler) -> Answer {
 
 // Returns the last line that the console had printed for the statement.
 fn interrupt(statement: Str) -> Picture {
-  :stopped(last_line) = Algebra.interrupt(statement) else fail Loss.no_prompt
+  :stopped(last_line) = Algebra.interrupt(statement) else fail Breakdown.no_prompt
   last_line
 }
 
 // Gives the verdict on a picture, once the window has grown as far as it needs to or can.
 fn check(view: View, edit ruler: Ruler) -> Answer {
   (display, columns) = (view.display, view.columns)
-  if window.is_at_edge(display, columns) { return answer_for(view, :too_wide) }
+  if window.is_at_edge(display, columns) { return answer_for(view, :wrapped) }
 
   verdict = judge(display.picture)
 
   // No wider window can show whether such a picture is whole, so only a verified formula is given.
   if window.may_have_wrapped(display, columns) and verdict is not :verified(_) {
-    return answer_for(view, :too_wide, is_replaced: verdict is :unverified(_, _))
+    return answer_for(view, :wrapped, is_replaced: verdict is :mismatch(_, _))
   }
 
-  :verified(text) | :unverified(text, _) = verdict else return answer_for(view, verdict)
+  :verified(text) | :mismatch(text, _) = verdict else return answer_for(view, verdict)
   is_replaced = measure(view, text, edit ruler)
   is_cut = ruler.is_short_for(display.reach, columns)
   answer_for(view, if is_cut { :clipped } else { verdict }, is_replaced)
@@ -284,7 +284,7 @@ fn measure(view: View, text: Str, edit ruler: Ruler) -> Bool {
 // `is_replaced` says that the console is known to have drawn something else since the picture.
 fn answer_for(view: View, take verdict: Verdict, is_replaced: Bool = false) -> Answer {
   is_lost = match verdict {
-    :unverified(_, _) | :changed(_) | :clipped => true
+    :mismatch(_, _) | :changed(_) | :clipped => true
     // The console may have held more digits than it drew, and now has only those that were typed.
     :verified(text) => is_replaced or text.has('.')
     else => is_replaced
@@ -357,7 +357,7 @@ spec fn confirming_reply() -> Algebra.enter? {
 }
 
 spec fn is_first_reply_overdue() -> Bool {
-  Algebra.enter.calls.get(0)?.result is some(:lost(:no_prompt) | :timed_out | :canceled)
+  Algebra.enter.calls.get(0)?.result is some(:broke_down(:no_prompt) | :timed_out | :canceled)
 }
 
 // How many statements come before the formula is typed back.
@@ -370,7 +370,7 @@ spec fn last_drew(picture: Picture) -> Bool {
 }
 
 fn judge(picture: Picture) -> Verdict {
-  if picture.height() == 0 { return :silence }
+  if picture.height() == 0 { return :blank }
 
   match reader.read_picture(picture) {
     :unreadable => :unreadable
@@ -385,6 +385,6 @@ fn type_back(text: Str, picture: Picture) -> Verdict {
 
   match ask(text) {
     :drawing(redrawn) if redrawn.picture == picture => :verified(text)
-    other => :unverified(text, other.picture())
+    other => :mismatch(text, other.picture())
   }
 }

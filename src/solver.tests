@@ -21,7 +21,7 @@ test "a formula is typed back before it's verified" {
 test "a formula that draws another picture isn't verified" {
   _ = solve_alone("y: x + 1")
   _ = solve_alone("x: 2")
-  expect solve_alone("y").verdict == :unverified("x + 1", Picture.of("3"))
+  expect solve_alone("y").verdict == :mismatch("x + 1", Picture.of("3"))
 }
 
 test "an ambiguous picture is kept, and nothing is typed back" {
@@ -37,32 +37,32 @@ test "an ambiguous picture is flagged once it has been drawn whole" {
   expect typed() == ["{name}/b/c", "%", "%"]
 }
 
-test "a minus that's lost in a bar doesn't get a formula verified" {
+test "a minus that merges with a bar doesn't get a formula verified" {
   Algebra.enter.answer_next(:drew(Display.of(" a\n--\n b")))
-  expect solve_alone("-a/b").verdict == :unverified("a/b", Picture.of("a\n-\nb"))
+  expect solve_alone("-a/b").verdict == :mismatch("a/b", Picture.of("a\n-\nb"))
 }
 
 test "a formula that the console rejects isn't verified" {
   Algebra.enter.answer_next(:drew(Display.of("x")))
   Algebra.enter.answer_next(:complained(Picture.of("x")))
-  expect solve_alone("x").verdict == :unverified("x", Picture.of("x"))
+  expect solve_alone("x").verdict == :mismatch("x", Picture.of("x"))
 }
 
 test "a complaint isn't read as a product of its words" {
-  expect solve_alone("1/0") == Answer { picture: Picture.of("no good"), verdict: :complaint }
+  expect solve_alone("1/0") == Answer { picture: Picture.of("no good"), verdict: :error }
 }
 
-test "silence and strange pictures are reported" {
+test "blank and strange pictures are reported" {
   Algebra.enter.answer_next(:drew(Display.of("")))
-  expect solve_alone("x").verdict == :silence
+  expect solve_alone("x").verdict == :blank
   Algebra.enter.answer_next(:drew(Display.of("x < 1")))
   expect solve_alone("x").verdict == :unreadable
 }
 
 test "nothing is verified by a console that's gone" {
   Algebra.enter.answer_next(:drew(Display.of("x")))
-  Algebra.enter.answer_next(each(:lost(:ended), :timed_out, :malformed))
-  expect solve_alone("x") fails Loss(_)
+  Algebra.enter.answer_next(each(:broke_down(:ended), :timed_out, :malformed))
+  expect solve_alone("x") fails Breakdown(_)
 }
 
 type Indent = u8 where it <= 40
@@ -133,9 +133,9 @@ test "a formula is the problem's own answer, even if asking again would change t
 
 test "the widest window is used nearly to its edge, and what overflows it is kept as drawn" {
   expect solve_alone("1/" + "x".repeat(65_531)).verdict is :verified(_)
-  expect solve_alone("1/" + "x".repeat(65_532)).verdict == :too_wide
+  expect solve_alone("1/" + "x".repeat(65_532)).verdict == :wrapped
   answer = solve_alone("1/" + "x".repeat(65_536))
-  expect answer.verdict == :too_wide and answer.picture.text().count("x") == 65_536
+  expect answer.verdict == :wrapped and answer.picture.text().count("x") == 65_536
 }
 
 test "a tall picture that fills most of the widest window gets a formula only if it's verified" {
@@ -143,12 +143,12 @@ test "a tall picture that fills most of the widest window gets a formula only if
   _ = solve_alone("y: 1/{name} + z")
   _ = solve_alone("z: 2")
   answer = solve_alone(each("y", "{name}/b/c"))
-  expect answer.verdict == :too_wide and answer.picture.text().contains(name)
+  expect answer.verdict == :wrapped and answer.picture.text().contains(name)
 }
 
 test "an answer that even the widest window clips at a blank gets no formula" {
   Algebra.overflow = :clips
-  expect solve_alone("1/" + "x".repeat(65_534) + " + y").verdict == :too_wide
+  expect solve_alone("1/" + "x".repeat(65_534) + " + y").verdict == :wrapped
 }
 
 test "a console that ignores its window's size gets no formula" {
@@ -283,13 +283,13 @@ test "a long run is measured only a few times, however its answers grow" {
 
 test "a problem that takes too long is interrupted once, and isn't tried again" {
   Algebra.interrupt.answer_next(:stopped(Picture.of("Is a zero?")))
-  expect solve_alone("spin") == Answer { picture: Picture.of("Is a zero?"), verdict: :interrupted }
+  expect solve_alone("spin") == Answer { picture: Picture.of("Is a zero?"), verdict: :timeout }
   expect typed() == ["spin"] and Algebra.interrupt.calls.size == 1
 }
 
-test "the console is lost if the interrupt doesn't bring its prompt back" {
+test "the run stops if the interrupt doesn't bring its prompt back" {
   Algebra.interrupt.answer_next(each(:no_prompt, :timed_out, :malformed))
-  expect solve_alone("spin") fails Loss.no_prompt
+  expect solve_alone("spin") fails Breakdown.no_prompt
   expect Algebra.interrupt.calls.size == 1
 }
 
@@ -300,8 +300,8 @@ test "time that runs out in asking again, typing back or measuring brings no int
     Algebra.enter.answer_next(:drew(Display.of(reply)))
   }
 
-  Algebra.enter.answer_next(:lost(:no_prompt))
-  expect solve_alone("n", again: each(none, "%")) fails Loss.no_prompt
+  Algebra.enter.answer_next(:broke_down(:no_prompt))
+  expect solve_alone("n", again: each(none, "%")) fails Breakdown.no_prompt
   expect Algebra.interrupt never called
 }
 
@@ -312,8 +312,8 @@ test "a spare statement that takes too long is interrupted too, and another take
   expect solve_alone("2 + 3").verdict == :verified("5")
 }
 
-test "the console is lost if no spare statement gets its prompt" {
-  for _ in 0..2 { Algebra.enter.answer_next(:lost(:no_prompt)) }
-  expect use_up_interrupt("%") fails Loss.no_prompt
+test "the run stops if no spare statement gets its prompt" {
+  for _ in 0..2 { Algebra.enter.answer_next(:broke_down(:no_prompt)) }
+  expect use_up_interrupt("%") fails Breakdown.no_prompt
   expect Algebra.interrupt.calls.size == 1
 }

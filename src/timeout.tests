@@ -81,14 +81,14 @@ test "an answer that comes too late isn't given to the next problem" (pieces: ti
 
 test "an interrupt keeps the last answer, unless the console finished the problem anyway" {
   problems: List<Text> = ["2*3", "spin", "1/0", "%*7", "late", "1/0", "%*7", "%", "5", "%*2"]
-  complaint = "error: the console complained"
+  error_line = "error: the console complained"
   expect verdicts_for(FakeConsole {}, problems) == [
     "verified: 6",
     timeout_line,
-    complaint,
+    error_line,
     "verified: 42",
     timeout_line,
-    complaint,
+    error_line,
     lost_line,
     lost_line,
     "verified: 5",

@@ -6,19 +6,19 @@ import ./spelling
 
 pub type Token = number(Numeral) | name(Name) | mark(Mark)
 
-pub table Mark | text: Str {
-  equals       | " = "
-  plus         | " + "
-  minus        | " - "
-  times        | "*"
-  over         | "/"
-  caret        | "^"
-  bang         | "!"
-  comma        | ", "
-  open         | "("
-  close        | ")"
-  open_row     | "["
-  close_row    | "]"
+pub table Mark  | text: Str {
+  equals        | " = "
+  plus          | " + "
+  minus         | " - "
+  times         | "*"
+  over          | "/"
+  caret         | "^"
+  bang          | "!"
+  comma         | ", "
+  open          | "("
+  close         | ")"
+  open_bracket  | "["
+  close_bracket | "]"
 }
 
 pub spec fn numbers_in(tokens: [Token]) -> [Numeral] {
@@ -47,13 +47,13 @@ pub spec fn character(mark: Mark) -> u8 {
     :comma => ','
     :open => '('
     :close => ')'
-    :open_row => '['
-    :close_row => ']'
+    :open_bracket => '['
+    :close_bracket => ']'
   }
 }
 
 pub fn Token.ends_operand(self) -> Bool {
-  self is :number(_) | :name(_) | :mark(:close | :close_row | :bang)
+  self is :number(_) | :name(_) | :mark(:close | :close_bracket | :bang)
 }
 
 pub fn join(tokens: [Token]) -> Text {
