@@ -5,6 +5,7 @@ import system
 import ./algebra { Algebra, Breakdown }
 import ./console_state { ConsoleState }
 import ./dialect { Dialect }
+import ./names
 import ./picture { Picture }
 import ./report { Skip }
 import ./ruler { Ruler }
@@ -74,13 +75,15 @@ fn solve_each(take problems: io.Reader, options: Options) -> Bool {
   }
 
   // A problem that names a numbered line is never typed.
-  claim before solver.solve(statement, _) { not options.dialect().names_a_line(statement) }
+  claim before solver.solve(statement, _) {
+    not names.mentions_numbered_line(statement, options.dialect())
+  }
 
   // What's drawn may only be a message. So once an answer is lost or a problem is interrupted, the
   // last answer isn't used until the console has redrawn it.
   claim before solver.solve(statement, _) {
     if options.dialect().statement_in(options.again) is some(again)
-        and dialect.mentions(statement, again) {
+        and names.mentions(statement, again) {
       is_past_each_doubt()
     }
   }
@@ -132,12 +135,12 @@ fn solve_each(take problems: io.Reader, options: Options) -> Bool {
 
 // Readies the console for a problem, and returns the statement to type. Fails with a Skip if the
 // problem mustn't be typed.
-fn prepare(problem: Str, habits: Dialect, again: Str?, edit state: ConsoleState) -> Text {
-  statement = habits.statement_in(problem) else fail Skip.not_one_statement
-  if habits.names_a_line(statement) { fail Skip.numbered_line }
+fn prepare(problem: Str, dialect: Dialect, again: Str?, edit state: ConsoleState) -> Text {
+  statement = dialect.statement_in(problem) else fail Skip.not_one_statement
+  if names.mentions_numbered_line(statement, dialect) { fail Skip.numbered_line }
 
   state.use_up_ctrl_c(again)
-  if again is some(text) and dialect.mentions(statement, text) {
+  if again is some(text) and names.mentions(statement, text) {
     if not state.confirm_last_answer(text) { fail Skip.lost_last_answer }
   }
 
